@@ -1,0 +1,157 @@
+// Finds the best way to match a column's values with its rows, keeping both in order.
+//
+// The search walks down the rows and the values together. Its position is a row and an offset, and
+// the next value is the one that's now at row + offset. It keeps only the best path to each
+// position for each last move, as in a banded sequence alignment with a flat charge for a gap.
+
+import ./scoring { Options, empty_score }
+
+// A gap is a run of leave_empty or a run of set_aside, and never both. Together they would just
+// throw a value out of its row, which isn't a slip.
+type Move = place | leave_empty | set_aside
+
+// How good a path is. Of two that score the same, the one that disturbs fewer rows is better.
+type Merit { score: i128 = 0, disturbed_rows: Int = 0 }
+
+// The best paths to one position, by their last move. A path is none if there isn't one.
+type Paths { placed: Merit? = none, left_empty: Merit? = none, set_aside: Merit? = none }
+
+// A path to continue from.
+type Candidate { merit: Merit?, last_move: Move }
+
+// For each move from one position, the move that came before it on the best path.
+type Trail {
+  before_place: Move = :place,
+  before_leave_empty: Move = :place,
+  before_set_aside: Move = :place,
+}
+
+// The trails of every position, and how the best path ends.
+type Grid { reach: Size, trails: List<Trail>, last_move: Move }
+
+// Returns, for each row, the row whose value it should get, or none if it should be left empty.
+pub fn best_sources(
+  size: Size,
+  options: Options,
+  score: pure fn(Size, Size) -> Int,
+) -> List<Size?> {
+  trace_back(size, explore(size, options, score))
+}
+
+fn explore(size: Size, options: Options, score: pure fn(Size, Size) -> Int) -> Grid {
+  reach = min(options.max_offset, size)
+  width = 2 * reach + 1
+  var trails = List.filled((size + 1) * width, Trail {})
+
+  // These hold the paths to this row and the next, at index offset + reach.
+  var here = List.filled(width, Paths {}), below = List.filled(width, Paths {})
+  here[reach].placed = Merit {}
+
+  for row in 0..size {
+    own_score = score(row, row)
+    for offset in max(-reach, -row)..=min(reach, size - row) {
+      at = offset + reach
+      paths = here[at]
+      edit trail = trails[row * width + at]
+
+      if row + offset < size {
+        before = paths.best_after_charge(options.change_cost)
+        trail.before_place = before.last_move
+        fit = if offset == 0 { own_score } else { score(row + offset, row) }
+        below[at].placed = before.merit.map(merit => merit.with_row(fit, offset != 0))
+      }
+
+      if offset > -reach {
+        before = paths.best_to_leave_empty()
+        trail.before_leave_empty = before.last_move
+        fit = empty_score(own_score)
+        below[at - 1].left_empty = before.merit.map(merit => merit.with_row(fit, true))
+      }
+
+      if offset < reach {
+        before = paths.best_to_set_aside()
+        trail.before_set_aside = before.last_move
+        here[at + 1].set_aside = before.merit
+      }
+    }
+
+    swap(edit here, edit below)
+    below.fill(Paths {})
+  }
+
+  // Any values that are left after the last row are extra.
+  for at in 0..reach {
+    before = here[at].best_to_set_aside()
+    trails[size * width + at].before_set_aside = before.last_move
+    here[at + 1].set_aside = before.merit
+  }
+
+  // A slip that runs to the end of the table never changes back, so its last gap is free.
+  Grid { reach, trails, last_move: here[reach].best_after_charge(0).last_move }
+}
+
+fn trace_back(size: Size, grid: Grid) -> List<Size?> {
+  var sources = List<Size?>.filled(size, none)
+  var row: Size = size, source: Size = size, move = grid.last_move
+  while row > 0 or source > 0 {
+    decreases row + source
+
+    match move {
+      :place => {
+        row -= 1
+        source -= 1
+        sources[row] = source
+        move = grid.trail(row, source).before_place
+      }
+      :leave_empty => {
+        row -= 1
+        move = grid.trail(row, source).before_leave_empty
+      }
+      :set_aside => {
+        source -= 1
+        move = grid.trail(row, source).before_set_aside
+      }
+    }
+  }
+
+  sources
+}
+
+fn Grid.trail(self, row: Size, source: Size) -> Trail {
+  @trails[row * (2 * @reach + 1) + source - row + @reach]
+}
+
+// The best path of all, once those that end in a gap have paid for changing their offset.
+fn Paths.best_after_charge(self, charge: Int) -> Candidate {
+  gap = better(
+    Candidate { merit: @left_empty, last_move: :leave_empty },
+    Candidate { merit: @set_aside, last_move: :set_aside },
+  )
+
+  charged = gap.merit.map(merit => Merit { ..merit, score: merit.score - charge })
+  better(@without_gap(), Candidate { ..gap, merit: charged })
+}
+
+fn Paths.best_to_leave_empty(self) -> Candidate {
+  better(@without_gap(), Candidate { merit: @left_empty, last_move: :leave_empty })
+}
+
+fn Paths.best_to_set_aside(self) -> Candidate {
+  better(@without_gap(), Candidate { merit: @set_aside, last_move: :set_aside })
+}
+
+fn Paths.without_gap(self) -> Candidate { Candidate { merit: @placed, last_move: :place } }
+
+fn better(first: Candidate, second: Candidate) -> Candidate {
+  challenger = second.merit else return first
+  holder = first.merit else return second
+  if challenger.beats(holder) { second } else { first }
+}
+
+fn Merit.beats(self, other: Merit) -> Bool {
+  (@score, -@disturbed_rows) > (other.score, -other.disturbed_rows)
+}
+
+fn Merit.with_row(self, fit: Int, is_disturbed: Bool) -> Merit {
+  Merit { score: @score + fit, disturbed_rows: @disturbed_rows + Int(is_disturbed) }
+}

@@ -1,0 +1,74 @@
+const usual = Options { max_offset: 3, change_cost: 5 }
+
+// Aligns a column of letters with the letters that its rows should have. A match scores 10.
+fn align_letters(
+  wanted: Str,
+  column: Str,
+  options: Options = usual,
+  mismatch: Int = 0,
+) -> Alignment {
+  align(wanted.size, options, (source, row) => {
+    if column[source] == wanted[row] { 10 } else { mismatch }
+  })
+}
+
+// The repaired column, with _ for a missing cell.
+fn repaired(wanted: Str, column: Str, options: Options = usual, mismatch: Int = 0) -> Text {
+  sources = align_letters(wanted, column, options, mismatch).sources
+  sources.map(source => if source is some(at) { "{Char(column[at])}" } else { "_" }).join("")
+}
+
+test "a column that fits is left alone" {
+  column = each("", "a", "abcdef", "aaaaaa")
+  found = align_letters(column, column)
+  expect found.sources == List<Size?>.filled_by(column.size, row => row)
+  expect found.missing.is_empty() and found.extra.is_empty()
+}
+
+test "a deleted cell leaves a hole, and the blank at the bottom is extra" {
+  expect repaired("abcdefg", "abdefg.") == "ab_defg"
+  found = align_letters("abcdefg", "abdefg.")
+  expect found.missing == [2] and found.extra == [6]
+}
+
+test "an inserted cell is extra, and leaves the last row empty" {
+  expect repaired("abcdefg", "ab?cdef") == "abcdef_"
+  found = align_letters("abcdefg", "ab?cdef")
+  expect found.missing == [6] and found.extra == [2]
+}
+
+expect repaired("abcdef", "bcdef.") == "_bcdef"
+expect repaired("abcdef", "?abcde") == "abcde_"
+
+// A slip can end, grow or turn around.
+expect repaired("abcdefghij", "acdef?ghij") == "a_cdefghij"
+expect repaired("abcdefghij", "acdeghij..") == "a_cde_ghij"
+expect repaired("abcdefghijk", "acde??fghij") == "a_cdefghij_"
+
+test "a wrong value isn't a slip, even if it's free to move and scores far below nothing" {
+  free = Options { ..usual, change_cost: 0 }
+  mismatch = each(0, -1000)
+  expect repaired("abcdef", "ab?def", free, mismatch) == "ab?def"
+  expect repaired("abcdefghij", "a????????j", free, mismatch) == "a????????j"
+}
+
+test "a change of offset is charged once, whatever its size" {
+  expect repaired("abcdef", "aef...", Options { ..usual, change_cost: 19 }) == "a___ef"
+  expect repaired("abcdef", "aef...", Options { ..usual, change_cost: 20 }) == "aef..."
+}
+
+test "changing back is charged too" {
+  expect repaired("abcdefgh", "acd?efgh", Options { ..usual, change_cost: 9 }) == "a_cdefgh"
+  expect repaired("abcdefgh", "acd?efgh", Options { ..usual, change_cost: 10 }) == "acd?efgh"
+}
+
+test "a value isn't moved further than max_offset" {
+  expect repaired("abcdefg", "adefg..", Options { ..usual, max_offset: each(0, 1) }) == "adefg.."
+
+  far = Options { ..usual, max_offset: each(2, Int.max_value()) }
+  expect repaired("abcdefg", "adefg..", far) == "a__defg"
+}
+
+test "if the hole could be in any of several rows, the fewest values move" {
+  expect repaired("abbbcde", "abbcde.") == "abb_cde"
+}
