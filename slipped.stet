@@ -5,13 +5,18 @@ pub module
 
 import ./scoring
 import ./search
+import ./slips { find_slips }
 
 pub type NonNegative = scoring.NonNegative
 
 pub type Options = scoring.Options
+pub type Slip = slips.Slip
+pub type Stretch = slips.Stretch
 
 // Which value belongs in which row. Rows count from 0, and a value is named by the row it's in now.
 pub data Alignment {
+  // From the top down. If there are none, nothing moves.
+  slips: List<Slip>,
   // For each row, the value that it should get, or none if its cell is missing.
   sources: List<Size?>,
   // The rows that get no value, from the top down.
@@ -27,7 +32,7 @@ pub fn align(row_count: Size, options: Options, score: pure fn(Size, Size) -> In
   sources = search.best_sources(row_count, options, score)
   missing = empty_rows(sources)
   extra = unplaced_values(sources)
-  Alignment { sources, missing, extra }
+  Alignment { slips: find_slips(sources, options, score), sources, missing, extra }
 }
 
 fn empty_rows(sources: [Size?]) -> List<Size> {

@@ -72,3 +72,30 @@ test "a value isn't moved further than max_offset" {
 test "if the hole could be in any of several rows, the fewest values move" {
   expect repaired("abbbcde", "abbcde.") == "abb_cde"
 }
+
+test "slips with unmoved rows between them are reported apart" {
+  expect align_letters("abcdefghijkl", "acde?fg?hijk").slips == [
+    Slip { start: 1, end: 5, stretches: [Stretch { start: 2, end: 5, offset: -1 }], gain: 20 },
+    Slip { start: 7, end: 12, stretches: [Stretch { start: 7, end: 11, offset: 1 }], gain: 35 },
+  ]
+}
+
+test "a column that slips again has two stretches in one slip" {
+  stretches: List<Stretch> = [
+    Stretch { start: 2, end: 5, offset: -1 },
+    Stretch { start: 6, end: 10, offset: -2 },
+  ]
+
+  expect align_letters("abcdefghij", "acdeghij..").slips
+    == [Slip { start: 1, end: 10, stretches, gain: 60 }]
+}
+
+test "the largest scores don't overflow" {
+  found = align(4, usual, (source, row) => if source == row - 1 {
+    Int.max_value()
+  } else {
+    Int.min_value()
+  })
+
+  expect found.slips.map(slip => slip.gain) == [3 * (i128(Int.max_value()) - Int.min_value()) - 5]
+}
