@@ -1,14 +1,17 @@
 // The terms on which a repair is judged.
 
 pub type NonNegative = Int where it >= 0
+pub type Positive = Int where it >= 1
 
-// The cost is in the units of the caller's score, so it has no default.
+// The cost and the margin are in the units of the caller's score, so they have no defaults.
 pub data Options {
   // How many rows a value may have slipped, up or down, counting all the slips above it. Time and
   // memory grow in proportion to this.
   max_offset: NonNegative,
   // The charge for each change of offset, however many cells were lost or added there.
   change_cost: NonNegative,
+  // How much a slip's repair has to gain for each of its stretches, after its charges.
+  margin: Positive,
 }
 
 // What a row scores once it's left empty. That's never more than it scores now, or else throwing

@@ -3,6 +3,9 @@
 // The search walks down the rows and the values together. Its position is a row and an offset, and
 // the next value is the one that's now at row + offset. It keeps only the best path to each
 // position for each last move, as in a banded sequence alignment with a flat charge for a gap.
+//
+// Each stretch is charged the margin as well. So the best path has no slip that gains less than its
+// margins, since the same path without that slip would be better.
 
 import ./scoring { Options, empty_score }
 
@@ -10,8 +13,13 @@ import ./scoring { Options, empty_score }
 // throw a value out of its row, which isn't a slip.
 type Move = place | leave_empty | set_aside
 
-// How good a path is. Of two that score the same, the one that disturbs fewer rows is better.
-type Merit { score: i128 = 0, disturbed_rows: Int = 0 }
+// How good a path is. Of two that score the same, the one with more stretches is better, because a
+// stretch that gains exactly the margin is enough. After that, it's the one that disturbs fewer
+// rows.
+type Merit { score: i128 = 0, stretches: Int = 0, disturbed_rows: Int = 0 }
+
+// What it takes to end a gap.
+type Charge { cost: i128 = 0, stretches: Int = 0 }
 
 // The best paths to one position, by their last move. A path is none if there isn't one.
 type Paths { placed: Merit? = none, left_empty: Merit? = none, set_aside: Merit? = none }
@@ -43,6 +51,9 @@ fn explore(size: Size, options: Options, score: pure fn(Size, Size) -> Int) -> G
   width = 2 * reach + 1
   var trails = List.filled((size + 1) * width, Trail {})
 
+  change_back = Charge { cost: options.change_cost }
+  new_stretch = Charge { cost: i128(options.change_cost) + options.margin, stretches: 1 }
+
   // These hold the paths to this row and the next, at index offset + reach.
   var here = List.filled(width, Paths {}), below = List.filled(width, Paths {})
   here[reach].placed = Merit {}
@@ -55,7 +66,7 @@ fn explore(size: Size, options: Options, score: pure fn(Size, Size) -> Int) -> G
       edit trail = trails[row * width + at]
 
       if row + offset < size {
-        before = paths.best_after_charge(options.change_cost)
+        before = paths.best_after(if offset == 0 { change_back } else { new_stretch })
         trail.before_place = before.last_move
         fit = if offset == 0 { own_score } else { score(row + offset, row) }
         below[at].placed = before.merit.map(merit => merit.with_row(fit, offset != 0))
@@ -87,7 +98,7 @@ fn explore(size: Size, options: Options, score: pure fn(Size, Size) -> Int) -> G
   }
 
   // A slip that runs to the end of the table never changes back, so its last gap is free.
-  Grid { reach, trails, last_move: here[reach].best_after_charge(0).last_move }
+  Grid { reach, trails, last_move: here[reach].best_after(Charge {}).last_move }
 }
 
 fn trace_back(size: Size, grid: Grid) -> List<Size?> {
@@ -122,14 +133,16 @@ fn Grid.trail(self, row: Size, source: Size) -> Trail {
 }
 
 // The best path of all, once those that end in a gap have paid for changing their offset.
-fn Paths.best_after_charge(self, charge: Int) -> Candidate {
+fn Paths.best_after(self, charge: Charge) -> Candidate {
   gap = better(
     Candidate { merit: @left_empty, last_move: :leave_empty },
     Candidate { merit: @set_aside, last_move: :set_aside },
   )
 
-  charged = gap.merit.map(merit => Merit { ..merit, score: merit.score - charge })
-  better(@without_gap(), Candidate { ..gap, merit: charged })
+  better(@without_gap(), Candidate {
+    ..gap,
+    merit: gap.merit.map(merit => merit.with_charge(charge)),
+  })
 }
 
 fn Paths.best_to_leave_empty(self) -> Candidate {
@@ -149,9 +162,13 @@ fn better(first: Candidate, second: Candidate) -> Candidate {
 }
 
 fn Merit.beats(self, other: Merit) -> Bool {
-  (@score, -@disturbed_rows) > (other.score, -other.disturbed_rows)
+  (@score, @stretches, -@disturbed_rows) > (other.score, other.stretches, -other.disturbed_rows)
 }
 
 fn Merit.with_row(self, fit: Int, is_disturbed: Bool) -> Merit {
-  Merit { score: @score + fit, disturbed_rows: @disturbed_rows + Int(is_disturbed) }
+  Merit { ..self, score: @score + fit, disturbed_rows: @disturbed_rows + Int(is_disturbed) }
+}
+
+fn Merit.with_charge(self, charge: Charge) -> Merit {
+  Merit { ..self, score: @score - charge.cost, stretches: @stretches + charge.stretches }
 }

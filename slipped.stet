@@ -8,7 +8,7 @@ import ./search
 import ./slips { find_slips }
 
 pub type NonNegative = scoring.NonNegative
-
+pub type Positive = scoring.Positive
 pub type Options = scoring.Options
 pub type Slip = slips.Slip
 pub type Stretch = slips.Stretch
@@ -32,7 +32,13 @@ pub fn align(row_count: Size, options: Options, score: pure fn(Size, Size) -> In
   sources = search.best_sources(row_count, options, score)
   missing = empty_rows(sources)
   extra = unplaced_values(sources)
-  Alignment { slips: find_slips(sources, options, score), sources, missing, extra }
+  found = find_slips(sources, options, score)
+  for slip in found {
+    // The search sees to this. The gains are worked out apart from it, so this checks its answer.
+    if not slip.clears(options.margin) { panic("the search proposed a slip below the margin") }
+  }
+
+  Alignment { slips: found, sources, missing, extra }
 }
 
 fn empty_rows(sources: [Size?]) -> List<Size> {

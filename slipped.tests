@@ -1,4 +1,4 @@
-const usual = Options { max_offset: 3, change_cost: 5 }
+const usual = Options { max_offset: 3, change_cost: 5, margin: 1 }
 
 // Aligns a column of letters with the letters that its rows should have. A match scores 10.
 fn align_letters(
@@ -98,4 +98,19 @@ test "the largest scores don't overflow" {
   })
 
   expect found.slips.map(slip => slip.gain) == [3 * (i128(Int.max_value()) - Int.min_value()) - 5]
+}
+
+test "a slip that gains exactly the margin is proposed, and one that gains less isn't" {
+  expect repaired("abcdef", "acdef.", Options { ..usual, margin: 35 }) == "a_cdef"
+  expect repaired("abcdef", "acdef.", Options { ..usual, margin: 36 }) == "acdef."
+}
+
+test "a clear slip doesn't carry a doubtful one in with it" {
+  strict = Options { ..usual, margin: 21 }
+  expect repaired("abcdefghijkl", "acde?fg?hijk", strict) == "acde?fghijk_"
+}
+
+test "a second stretch has to earn its own margin" {
+  expect repaired("abcdefghij", "acdefghj..", Options { ..usual, margin: 5 }) == "a_cdefgh_j"
+  expect repaired("abcdefghij", "acdefghj..", Options { ..usual, margin: 6 }) == "a_cdefghj."
 }

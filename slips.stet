@@ -17,6 +17,10 @@ pub data Slip {
   gain: i128,
 }
 
+internal fn Slip.clears(self, margin: Int) -> Bool {
+  not @stretches.is_empty() and @gain >= i128(margin) * @stretches.size
+}
+
 // Returns the slips from the top down.
 pub fn find_slips(
   sources: [Size?],
