@@ -12,6 +12,9 @@ pub data Options {
   change_cost: NonNegative,
   // How much a slip's repair has to gain for each of its stretches, after its charges.
   margin: Positive,
+  // Rows that are known to be right, in any order. They keep their values, and no value crosses
+  // one.
+  confirmed: List<Int> = [],
 }
 
 // What a row scores once it's left empty. That's never more than it scores now, or else throwing

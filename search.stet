@@ -39,14 +39,49 @@ type Grid { reach: Size, trails: List<Trail>, last_move: Move }
 
 // Returns, for each row, the row whose value it should get, or none if it should be left empty.
 pub fn best_sources(
-  size: Size,
+  is_confirmed: [Bool],
   options: Options,
   score: pure fn(Size, Size) -> Int,
 ) -> List<Size?> {
-  trace_back(size, explore(size, options, score))
+  // No value can cross a confirmed row, so the rows between two of them are searched by themselves.
+  var sources = List<Size?>()
+  for end, is_fixed in is_confirmed {
+    if not is_fixed { continue }
+    extend_to(edit sources, end, options.change_cost, options, score)
+    sources.push(end)
+  }
+
+  // A slip that runs to the end of the table never changes back, so its last gap is free.
+  extend_to(edit sources, is_confirmed.size, 0, options, score)
+  sources
 }
 
-fn explore(size: Size, options: Options, score: pure fn(Size, Size) -> Int) -> Grid {
+// Adds the sources of the rows from sources.size up to end.
+fn extend_to(
+  edit sources: List<Size?>,
+  end: Size,
+  last_gap_cost: Int,
+  options: Options,
+  score: pure fn(Size, Size) -> Int,
+) {
+  start = sources.size
+  if start == end { return }
+  grid = explore(
+    end - start,
+    last_gap_cost,
+    options,
+    (source, row) => score(start + source, start + row),
+  )
+  sources.append(trace_back(start, end, grid))
+}
+
+// Here and in the Grid, rows count from the first one that's being searched.
+fn explore(
+  size: Size,
+  last_gap_cost: Int,
+  options: Options,
+  score: pure fn(Size, Size) -> Int,
+) -> Grid {
   reach = min(options.max_offset, size)
   width = 2 * reach + 1
   var trails = List.filled((size + 1) * width, Trail {})
@@ -97,11 +132,15 @@ fn explore(size: Size, options: Options, score: pure fn(Size, Size) -> Int) -> G
     here[at + 1].set_aside = before.merit
   }
 
-  // A slip that runs to the end of the table never changes back, so its last gap is free.
-  Grid { reach, trails, last_move: here[reach].best_after(Charge {}).last_move }
+  Grid {
+    reach,
+    trails,
+    last_move: here[reach].best_after(Charge { cost: last_gap_cost }).last_move,
+  }
 }
 
-fn trace_back(size: Size, grid: Grid) -> List<Size?> {
+fn trace_back(start: Size, end: Size, grid: Grid) -> List<Size?> {
+  size = end - start
   var sources = List<Size?>.filled(size, none)
   var row: Size = size, source: Size = size, move = grid.last_move
   while row > 0 or source > 0 {
@@ -111,7 +150,7 @@ fn trace_back(size: Size, grid: Grid) -> List<Size?> {
       :place => {
         row -= 1
         source -= 1
-        sources[row] = source
+        sources[row] = start + source
         move = grid.trail(row, source).before_place
       }
       :leave_empty => {

@@ -13,6 +13,16 @@ pub type Options = scoring.Options
 pub type Slip = slips.Slip
 pub type Stretch = slips.Stretch
 
+pub type Problem = no_such_row(Int)
+
+Problem is Shown {
+  fn text(self) -> Text {
+    match self {
+      :no_such_row(row) => "row {row} is confirmed, but the table has no such row"
+    }
+  }
+}
+
 // Which value belongs in which row. Rows count from 0, and a value is named by the row it's in now.
 pub data Alignment {
   // From the top down. If there are none, nothing moves.
@@ -28,8 +38,15 @@ pub data Alignment {
 // Aligns a column with its rows, wherever they're kept. score(source, row) says how well the value
 // that's now in row `source` fits the rest of `row`. Higher is better, and 0 is no better than an
 // empty cell.
-pub fn align(row_count: Size, options: Options, score: pure fn(Size, Size) -> Int) -> Alignment {
-  sources = search.best_sources(row_count, options, score)
+pub fn align(row_count: Size, options: Options, score: pure fn(Size, Size) -> Int) -> Alignment
+    fails Problem {
+  var is_confirmed = List.filled(row_count, false)
+  for row in options.confirmed {
+    if not (0 <= row < row_count) { fail Problem.no_such_row(row) }
+    is_confirmed[row] = true
+  }
+
+  sources = search.best_sources(is_confirmed, options, score)
   missing = empty_rows(sources)
   extra = unplaced_values(sources)
   found = find_slips(sources, options, score)

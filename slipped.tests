@@ -114,3 +114,24 @@ test "a second stretch has to earn its own margin" {
   expect repaired("abcdefghij", "acdefghj..", Options { ..usual, margin: 5 }) == "a_cdefgh_j"
   expect repaired("abcdefghij", "acdefghj..", Options { ..usual, margin: 6 }) == "a_cdefghj."
 }
+
+test "a confirmed row stays put, however badly it fits, and the slip is repaired around it" {
+  options = Options { ..usual, confirmed: [5] }
+  expect repaired("abcdefghijk", "acdefghijk.", options) == "a_cdeg_hijk"
+  expect align_letters("abcdefghijk", "acdefghijk.", options).extra == [4, 10]
+}
+
+test "a slip that stops at a confirmed row pays for changing back" {
+  options = Options { ..usual, change_cost: 10, confirmed: [4] }
+  expect repaired("abcd", "acd?", Options { ..options, confirmed: [] }) == "a_cd"
+  expect repaired("abcde", "acd?e", options) == "acd?e"
+}
+
+test "confirmed rows may be repeated and out of order" {
+  expect repaired("abcd", "bcd.", Options { ..usual, confirmed: [3, 0, 2, 3, 1] }) == "bcd."
+}
+
+test "a confirmed row has to exist" {
+  row = each(-1, 3)
+  expect align_letters("abc", "abc", Options { ..usual, confirmed: [row] }) fails :no_such_row(row)
+}
