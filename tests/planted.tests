@@ -1,0 +1,47 @@
+// Damages long columns in known places, and expects those places to be found.
+
+import random
+import slipped { Options, align }
+
+const size = 600
+const options = Options { max_offset: 12, change_cost: 15, margin: 30 }
+
+// Row i should have the value i, and this belongs in no row.
+const junk = -1
+
+test "cells that were deleted or inserted are found exactly" (seed: u64) {
+  var rng = random.new(seed)
+  var column = List<Int>(), deleted = List<Size>(), next: Size = 0
+  for _ in 0..4 {
+    for _ in 0..20 + rng.below(100) {
+      column.push(next)
+      next += 1
+    }
+
+    count = 1 + rng.below(3)
+    if rng.below(2) == 0 {
+      column.grow_by(count, junk)
+    } else {
+      deleted.append(List<Size>.filled_by(count, i => next + i))
+      next += count
+    }
+  }
+
+  // As in a spreadsheet, the bottom of the column fills with blanks or falls off the table.
+  while column.size < size {
+    column.push(if next < size { next } else { junk })
+    next += 1
+  }
+
+  found = align(size, options, (source, row) => if column[source] == row { 10 } else { 0 })
+  for row, source in found.sources { expect source == column.find(row) }
+  expect found.missing == deleted + List<Size>.filled_by(max(size - next, 0), i => next + i)
+  expect found.extra == List<Size>.filled_by(size, row => row).filter(row => column[row] == junk)
+}
+
+test "scattered typos don't look like a slip" (seed: u64) {
+  var rng = random.new(seed)
+  column = List.filled_by(size, row => if row % 4 == 0 { row + rng.below(21) - 10 } else { row })
+  found = align(size, options, (source, row) => if column[source] == row { 10 } else { 0 })
+  expect found.slips.is_empty()
+}
