@@ -3,6 +3,7 @@
 
 pub module
 
+import ./preview { extra_cells, realigned }
 import ./scoring
 import ./search
 import ./slips { find_slips }
@@ -10,15 +11,19 @@ import ./slips { find_slips }
 pub type NonNegative = scoring.NonNegative
 pub type Positive = scoring.Positive
 pub type Options = scoring.Options
+pub type Block = preview.Block
+pub type Extra<Cell> = preview.Extra<Cell>
 pub type Slip = slips.Slip
 pub type Stretch = slips.Stretch
 
-pub type Problem = no_such_row(Int)
+pub type Problem = no_such_row(Int) | short_row(Size) | empty_block
 
 Problem is Shown {
   fn text(self) -> Text {
     match self {
       :no_such_row(row) => "row {row} is confirmed, but the table has no such row"
+      :short_row(row) => "row {row} is too short to have the suspect columns"
+      :empty_block => "the block has no columns"
     }
   }
 }
@@ -33,6 +38,61 @@ pub data Alignment {
   missing: List<Size>,
   // The values that get no row, from the top down.
   extra: List<Size>,
+}
+
+// A proposal for a table. Its slips, sources and missing rows are as in an Alignment.
+pub data Repair<Cell> {
+  slips: List<Slip>,
+  sources: List<Size?>,
+  missing: List<Size>,
+  // The values that the preview has no place for, from the top down.
+  extra: List<Extra<Cell>>,
+  // The repaired table, with none for each missing cell.
+  preview: List<List<Cell?>>,
+}
+
+// Returns the preview with a cell of the caller's choice in each hole, such as "".
+pub fn Repair.filled_with<Cell: Owned + Copy>(self, blank: Cell) -> List<List<Cell>> {
+  @preview.map(row => row.map(cell => cell else blank))
+}
+
+// Proposes a repair for one column. score(value, row) says how well a value fits the rest of a row.
+// Higher is better, and 0 is no better than an empty cell. The row is passed whole, so that its
+// columns keep their numbers, and the score should ignore the suspect one.
+pub fn repair_column<Cell: Owned + Copy>(
+  rows: [List<Cell>],
+  column: Size,
+  options: Options,
+  score: pure fn(Cell, [Cell]) -> Int,
+) -> Repair<Cell> fails Problem {
+  block = Block { start: column, end: column + 1 }
+  repair_block(rows, block, options, (cells, row) => score(cells[0], row))
+}
+
+// The same for adjacent columns that slipped together. The score is given just the block's cells as
+// the value.
+pub fn repair_block<Cell: Owned + Copy>(
+  rows: [List<Cell>],
+  block: Block,
+  options: Options,
+  score: pure fn([Cell], [Cell]) -> Int,
+) -> Repair<Cell> fails Problem {
+  if block.start >= block.end { fail Problem.empty_block }
+
+  // Padding a short row would make up a value, which could then be moved into another row.
+  if rows.find_where(row => row.size < block.end) is some(row) { fail Problem.short_row(row) }
+
+  found = align(rows.size, options, (source, row) => {
+    score(rows[source][block.start..block.end], rows[row])
+  })
+
+  Repair {
+    extra: extra_cells(rows, block, found.extra),
+    preview: realigned(rows, block, found.sources),
+    slips: found.slips,
+    sources: found.sources,
+    missing: found.missing,
+  }
 }
 
 // Aligns a column with its rows, wherever they're kept. score(source, row) says how well the value

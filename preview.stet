@@ -1,0 +1,43 @@
+// Applies a realignment to a copy of a table.
+
+// Columns start..end, which slipped together.
+pub data Block { start: Size, end: Size }
+
+// A displaced value that has no row to go to. It has a cell for each column of the block.
+pub data Extra<Cell> { row: Size, cells: List<Cell> }
+
+pub fn realigned<Cell: Owned + Copy>(
+  rows: [List<Cell>],
+  block: Block,
+  sources: [Size?],
+) -> List<List<Cell?>> {
+  List.filled_by(rows.size, row => realigned_row(rows, block, row, sources[row]))
+}
+
+fn realigned_row<Cell: Owned + Copy>(
+  rows: [List<Cell>],
+  block: Block,
+  row: Size,
+  source: Size?,
+) -> List<Cell?> {
+  var cells = List<Cell?>()
+  for column, cell in rows[row] {
+    if not (block.start <= column < block.end) {
+      cells.push(cell)
+    } else if source is some(from) {
+      cells.push(rows[from][column])
+    } else {
+      cells.push(none)
+    }
+  }
+
+  cells
+}
+
+pub fn extra_cells<Cell: Owned + Copy>(
+  rows: [List<Cell>],
+  block: Block,
+  extra: [Size],
+) -> List<Extra<Cell>> {
+  extra.map(row => Extra { row, cells: copy rows[row][block.start..block.end] })
+}
