@@ -7,6 +7,7 @@
 // Each stretch is charged the margin as well. So the best path has no slip that gains less than its
 // margins, since the same path without that slip would be better.
 
+import ./rules { keeps_order }
 import ./scoring { Options, empty_score }
 
 // A gap is a run of leave_empty or a run of set_aside, and never both. Together they would just
@@ -43,9 +44,19 @@ pub fn best_sources(
   options: Options,
   score: pure fn(Size, Size) -> Int,
 ) -> List<Size?> {
+  claim result.size == is_confirmed.size and keeps_order(result, 0, result.size)
+  claim every row, is_fixed in is_confirmed {
+    if is_fixed { result[row] == row }
+  }
+
   // No value can cross a confirmed row, so the rows between two of them are searched by themselves.
   var sources = List<Size?>()
   for end, is_fixed in is_confirmed {
+    invariant sources.size <= end and keeps_order(sources, 0, sources.size)
+    invariant every row in 0..end {
+      if is_confirmed[row] { row < sources.size and sources[row] == row }
+    }
+
     if not is_fixed { continue }
     extend_to(edit sources, end, options.change_cost, options, score)
     sources.push(end)
@@ -64,6 +75,10 @@ fn extend_to(
   options: Options,
   score: pure fn(Size, Size) -> Int,
 ) {
+  require sources.size <= end
+  claim sources.size == end and (old sources).is_prefix_of(sources)
+  claim if keeps_order(old sources, 0, old sources.size) { keeps_order(sources, 0, end) }
+
   start = sources.size
   if start == end { return }
   grid = explore(
@@ -140,10 +155,16 @@ fn explore(
 }
 
 fn trace_back(start: Size, end: Size, grid: Grid) -> List<Size?> {
+  require start <= end
+  claim result.size == end - start and keeps_order(result, start, end)
+
   size = end - start
   var sources = List<Size?>.filled(size, none)
   var row: Size = size, source: Size = size, move = grid.last_move
   while row > 0 or source > 0 {
+    invariant sources.size == size and row <= size and source <= size
+    invariant every above in 0..row { sources[above] is none }
+    invariant keeps_order(sources, start + source, end)
     decreases row + source
 
     match move {

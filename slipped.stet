@@ -4,6 +4,7 @@
 pub module
 
 import ./preview { extra_cells, realigned }
+import ./rules { is_rising, keeps_order, lists_extra, lists_missing }
 import ./scoring
 import ./search
 import ./slips { find_slips }
@@ -100,6 +101,17 @@ pub fn repair_block<Cell: Owned + Copy>(
 // empty cell.
 pub fn align(row_count: Size, options: Options, score: pure fn(Size, Size) -> Int) -> Alignment
     fails Problem {
+  claim fails == options.confirmed.any(row => row < 0 or row >= row_count)
+  claim if succeeds {
+    result.sources.size == row_count and keeps_order(result.sources, 0, row_count)
+  }
+
+  claim if succeeds { lists_extra(result.extra, result.sources) }
+  claim if succeeds { lists_missing(result.missing, result.sources) }
+  claim if succeeds {
+    every row in options.confirmed { result.sources[row] == row }
+  }
+
   var is_confirmed = List.filled(row_count, false)
   for row in options.confirmed {
     if not (0 <= row < row_count) { fail Problem.no_such_row(row) }
@@ -119,6 +131,8 @@ pub fn align(row_count: Size, options: Options, score: pure fn(Size, Size) -> In
 }
 
 fn empty_rows(sources: [Size?]) -> List<Size> {
+  claim lists_missing(result, sources)
+
   var rows = List<Size>()
   for row, source in sources {
     if source is none { rows.push(row) }
@@ -128,13 +142,22 @@ fn empty_rows(sources: [Size?]) -> List<Size> {
 }
 
 fn unplaced_values(sources: [Size?]) -> List<Size> {
+  claim lists_extra(result, sources)
+
   var is_placed = List.filled(sources.size, false)
-  for source in sources {
+  for row, source in sources {
+    invariant is_placed.size == sources.size
+    invariant every value in 0..sources.size { is_placed[value] == sources[..row].has(value) }
+
     if source is some(value) { is_placed[value] = true }
   }
 
   var values = List<Size>()
   for value in 0..sources.size {
+    invariant is_rising(values)
+    invariant every listed in values { listed < value and not is_placed[listed] }
+    invariant every above in 0..value { is_placed[above] or values.has(above) }
+
     if not is_placed[value] { values.push(value) }
   }
 
