@@ -1,5 +1,7 @@
 // Applies a realignment to a copy of a table.
 
+import ./rules { shows_cell, shows_extra, shows_table }
+
 // Columns start..end, which slipped together.
 pub data Block { start: Size, end: Size }
 
@@ -11,6 +13,9 @@ pub fn realigned<Cell: Owned + Copy>(
   block: Block,
   sources: [Size?],
 ) -> List<List<Cell?>> {
+  require sources.size == rows.size
+  claim shows_table(result, rows, block, sources)
+
   List.filled_by(rows.size, row => realigned_row(rows, block, row, sources[row]))
 }
 
@@ -20,6 +25,9 @@ fn realigned_row<Cell: Owned + Copy>(
   row: Size,
   source: Size?,
 ) -> List<Cell?> {
+  claim result.size == rows[row].size
+  claim every column, shown in result { shows_cell(shown, rows, block, row, column, source) }
+
   var cells = List<Cell?>()
   for column, cell in rows[row] {
     if not (block.start <= column < block.end) {
@@ -39,5 +47,7 @@ pub fn extra_cells<Cell: Owned + Copy>(
   block: Block,
   extra: [Size],
 ) -> List<Extra<Cell>> {
+  claim result.map(value => value.row) == extra and shows_extra(result, rows, block)
+
   extra.map(row => Extra { row, cells: copy rows[row][block.start..block.end] })
 }

@@ -6,3 +6,21 @@ import ./slipped { Alignment, Block, Options, Repair, align, repair_block, repai
 pub fn align_by_any_score(row_count: Size, options: Options, scores: [List<Int>]) -> Alignment {
   align(row_count, options, (source, row) => scores[row][source])
 }
+
+pub fn repair_column_by_any_score(
+  rows: [List<Text>],
+  column: Size,
+  options: Options,
+  scores: Map<(Text, List<Text>), Int>,
+) -> Repair<Text> {
+  repair_column(rows, column, options, (value, row) => scores.get((value, copy row)) else 0)
+}
+
+pub fn repair_block_by_any_score(
+  rows: [List<Text>],
+  block: Block,
+  options: Options,
+  scores: Map<(List<Text>, List<Text>), Int>,
+) -> Repair<Text> {
+  repair_block(rows, block, options, (cells, row) => scores.get((copy cells, copy row)) else 0)
+}

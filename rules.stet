@@ -1,6 +1,8 @@
 // The terms that the claims are written in. They're never compiled, and share nothing with the
 // code.
 
+import ./slipped { Block, Extra, Options, Repair }
+
 // Each value comes from one of the rows start..end, and from below the values that are placed
 // above it. So none is used twice.
 pub spec fn keeps_order(sources: [Size?], start: Int, end: Int) -> Bool {
@@ -34,4 +36,63 @@ pub spec fn lists_extra(extra: [Size], sources: [Size?]) -> Bool {
   is_rising(extra)
     and (every value in extra { value < sources.size and not sources.has(value) })
     and every value in 0..sources.size { sources.has(value) or extra.has(value) }
+}
+
+pub spec fn keeps_confirmed(sources: [Size?], confirmed: [Int]) -> Bool {
+  every row in confirmed { 0 <= row < sources.size and sources[row] == row }
+}
+
+// The cell in the preview is the row's own, unless it's in the block. Then it's the source's.
+pub spec fn shows_cell<Cell>(
+  shown: Cell?,
+  rows: [List<Cell>],
+  block: Block,
+  row: Int,
+  column: Int,
+  source: Size?,
+) -> Bool {
+  if not (block.start <= column < block.end) { return is_copy_of(shown, rows, row, column) }
+  if source is some(from) { is_copy_of(shown, rows, from, column) } else { shown is none }
+}
+
+spec fn is_copy_of<Cell>(shown: Cell?, rows: [List<Cell>], row: Int, column: Int) -> Bool {
+  0 <= row < rows.size
+    and 0 <= column < rows[row].size
+    and shown is some(cell)
+    and identical(cell, rows[row][column])
+}
+
+pub spec fn shows_table<Cell>(
+  preview: [List<Cell?>],
+  rows: [List<Cell>],
+  block: Block,
+  sources: [Size?],
+) -> Bool {
+  preview.size == rows.size and sources.size == rows.size and every row, cells in preview {
+    cells.size == rows[row].size
+      and every column, shown in cells { shows_cell(shown, rows, block, row, column, sources[row]) }
+  }
+}
+
+// Each extra value has the cells that its row has now.
+pub spec fn shows_extra<Cell>(extra: [Extra<Cell>], rows: [List<Cell>], block: Block) -> Bool {
+  every value in extra {
+    value.row < rows.size
+      and block.start <= block.end <= rows[value.row].size
+      and identical(value.cells, rows[value.row][block.start..block.end])
+  }
+}
+
+pub spec fn is_faithful<Cell>(
+  repair: Repair<Cell>,
+  rows: [List<Cell>],
+  block: Block,
+  options: Options,
+) -> Bool {
+  keeps_order(repair.sources, 0, rows.size)
+    and keeps_confirmed(repair.sources, options.confirmed)
+    and lists_missing(repair.missing, repair.sources)
+    and lists_extra(repair.extra.map(value => value.row), repair.sources)
+    and shows_extra(repair.extra, rows, block)
+    and shows_table(repair.preview, rows, block, repair.sources)
 }

@@ -4,7 +4,7 @@
 pub module
 
 import ./preview { extra_cells, realigned }
-import ./rules { is_rising, keeps_order, lists_extra, lists_missing }
+import ./rules { is_faithful, is_rising, keeps_confirmed, keeps_order, lists_extra, lists_missing }
 import ./scoring
 import ./search
 import ./slips { find_slips }
@@ -66,6 +66,12 @@ pub fn repair_column<Cell: Owned + Copy>(
   options: Options,
   score: pure fn(Cell, [Cell]) -> Int,
 ) -> Repair<Cell> fails Problem {
+  claim succeeds
+    == (rows.all(row => column < row.size) and options.confirmed.all(row => 0 <= row < rows.size))
+  claim if succeeds {
+    is_faithful(result, rows, Block { start: column, end: column + 1 }, options)
+  }
+
   block = Block { start: column, end: column + 1 }
   repair_block(rows, block, options, (cells, row) => score(cells[0], row))
 }
@@ -78,6 +84,12 @@ pub fn repair_block<Cell: Owned + Copy>(
   options: Options,
   score: pure fn([Cell], [Cell]) -> Int,
 ) -> Repair<Cell> fails Problem {
+  claim succeeds
+    == (block.start < block.end
+      and rows.all(row => block.end <= row.size)
+      and options.confirmed.all(row => 0 <= row < rows.size))
+  claim if succeeds { is_faithful(result, rows, block, options) }
+
   if block.start >= block.end { fail Problem.empty_block }
 
   // Padding a short row would make up a value, which could then be moved into another row.
@@ -108,9 +120,7 @@ pub fn align(row_count: Size, options: Options, score: pure fn(Size, Size) -> In
 
   claim if succeeds { lists_extra(result.extra, result.sources) }
   claim if succeeds { lists_missing(result.missing, result.sources) }
-  claim if succeeds {
-    every row in options.confirmed { result.sources[row] == row }
-  }
+  claim if succeeds { keeps_confirmed(result.sources, options.confirmed) }
 
   var is_confirmed = List.filled(row_count, false)
   for row in options.confirmed {
