@@ -1,7 +1,7 @@
 // The terms that the claims are written in. They're never compiled, and share nothing with the
 // code.
 
-import ./slipped { Block, Extra, Options, Repair }
+import ./slipped { Block, Extra, Options, Repair, Slip, Stretch }
 
 // Each value comes from one of the rows start..end, and from below the values that are placed
 // above it. So none is used twice.
@@ -40,6 +40,99 @@ pub spec fn lists_extra(extra: [Size], sources: [Size?]) -> Bool {
 
 pub spec fn keeps_confirmed(sources: [Size?], confirmed: [Int]) -> Bool {
   every row in confirmed { 0 <= row < sources.size and sources[row] == row }
+}
+
+// The slips are just the runs of rows that don't keep their values.
+pub spec fn lists_slips(slips: [Slip], sources: [Size?]) -> Bool {
+  (every slip in slips { is_slip(slip, sources) })
+    and (every lower in 0..slips.size {
+      every upper in 0..lower { slips[upper].end < slips[lower].start }
+    })
+    and every row in 0..sources.size {
+      sources[row] == row or any slip in slips { slip.start <= row < slip.end }
+    }
+}
+
+pub spec fn is_slip(slip: Slip, sources: [Size?]) -> Bool {
+  slip.start < slip.end <= sources.size
+    and (every row in slip.start..slip.end { sources[row] != row })
+    and lists_stretches(slip.stretches, sources, slip.start, slip.end)
+}
+
+// Among rows start..end, the stretches are just the longest runs that get values at one offset.
+pub spec fn lists_stretches(stretches: [Stretch], sources: [Size?], start: Int, end: Int) -> Bool {
+  0 <= start
+    and end <= sources.size
+    and (every stretch in stretches {
+      start <= stretch.start < stretch.end <= end and is_stretch(stretch, sources)
+    })
+    and (every i in 1..stretches.size { is_apart(stretches[i - 1], stretches[i]) })
+    and every row in start..end {
+      sources[row] is none or any stretch in stretches { stretch.start <= row < stretch.end }
+    }
+}
+
+spec fn is_stretch(stretch: Stretch, sources: [Size?]) -> Bool {
+  stretch.end <= sources.size and every row in stretch.start..stretch.end {
+    sources[row] is some(source) and source == row + stretch.offset
+  }
+}
+
+spec fn is_apart(upper: Stretch, lower: Stretch) -> Bool {
+  upper.end < lower.start or (upper.end == lower.start and upper.offset != lower.offset)
+}
+
+// What a row gains from its new value. Emptying a row loses a good score, and doesn't mend a bad
+// one.
+pub spec fn row_gain(sources: [Size?], row: Int, score: pure fn(Size, Size) -> Int) -> Int {
+  if not (0 <= row < sources.size) { return 0 }
+  if sources[row] is some(source) {
+    score(source, row) - score(row, row)
+  } else {
+    -max(score(row, row), 0)
+  }
+}
+
+pub spec fn slip_gain(
+  slip: Slip,
+  sources: [Size?],
+  options: Options,
+  score: pure fn(Size, Size) -> Int,
+) -> Int {
+  changes = if slip.end == sources.size { slip.stretches.size } else { slip.stretches.size + 1 }
+  range_list(slip.start, slip.end).sum(row => row_gain(sources, row, score))
+    - changes * options.change_cost
+}
+
+// The score of one row's cell in another row.
+pub spec fn cell_score<Cell>(
+  rows: [List<Cell>],
+  column: Size,
+  source: Size,
+  row: Size,
+  score: pure fn(Cell, [Cell]) -> Int,
+) -> Int {
+  if source >= rows.size or row >= rows.size or column >= rows[source].size { return 0 }
+  score(rows[source][column], rows[row])
+}
+
+// The same for a block.
+pub spec fn block_score<Cell>(
+  rows: [List<Cell>],
+  block: Block,
+  source: Size,
+  row: Size,
+  score: pure fn([Cell], [Cell]) -> Int,
+) -> Int {
+  if source >= rows.size or row >= rows.size { return 0 }
+  if not (block.start <= block.end <= rows[source].size) { return 0 }
+  score(rows[source][block.start..block.end], rows[row])
+}
+
+pub spec fn clears_margin(slips: [Slip], options: Options) -> Bool {
+  every slip in slips {
+    slip.gain >= options.margin and slip.gain >= options.margin * slip.stretches.size
+  }
 }
 
 // The cell in the preview is the row's own, unless it's in the block. Then it's the source's.
@@ -91,6 +184,8 @@ pub spec fn is_faithful<Cell>(
 ) -> Bool {
   keeps_order(repair.sources, 0, rows.size)
     and keeps_confirmed(repair.sources, options.confirmed)
+    and lists_slips(repair.slips, repair.sources)
+    and clears_margin(repair.slips, options)
     and lists_missing(repair.missing, repair.sources)
     and lists_extra(repair.extra.map(value => value.row), repair.sources)
     and shows_extra(repair.extra, rows, block)

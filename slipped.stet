@@ -4,7 +4,10 @@
 pub module
 
 import ./preview { extra_cells, realigned }
-import ./rules { is_faithful, is_rising, keeps_confirmed, keeps_order, lists_extra, lists_missing }
+import ./rules {
+  block_score, cell_score, clears_margin, is_faithful, is_rising, keeps_confirmed, keeps_order,
+  lists_extra, lists_missing, lists_slips, slip_gain,
+}
 import ./scoring
 import ./search
 import ./slips { find_slips }
@@ -72,6 +75,17 @@ pub fn repair_column<Cell: Owned + Copy>(
     is_faithful(result, rows, Block { start: column, end: column + 1 }, options)
   }
 
+  claim if succeeds {
+    every slip in result.slips {
+      slip.gain == slip_gain(
+        slip,
+        result.sources,
+        options,
+        (source, row) => cell_score(rows, column, source, row, score),
+      )
+    }
+  }
+
   block = Block { start: column, end: column + 1 }
   repair_block(rows, block, options, (cells, row) => score(cells[0], row))
 }
@@ -89,6 +103,16 @@ pub fn repair_block<Cell: Owned + Copy>(
       and rows.all(row => block.end <= row.size)
       and options.confirmed.all(row => 0 <= row < rows.size))
   claim if succeeds { is_faithful(result, rows, block, options) }
+  claim if succeeds {
+    every slip in result.slips {
+      slip.gain == slip_gain(
+        slip,
+        result.sources,
+        options,
+        (source, row) => block_score(rows, block, source, row, score),
+      )
+    }
+  }
 
   if block.start >= block.end { fail Problem.empty_block }
 
@@ -121,6 +145,13 @@ pub fn align(row_count: Size, options: Options, score: pure fn(Size, Size) -> In
   claim if succeeds { lists_extra(result.extra, result.sources) }
   claim if succeeds { lists_missing(result.missing, result.sources) }
   claim if succeeds { keeps_confirmed(result.sources, options.confirmed) }
+  claim if succeeds {
+    lists_slips(result.slips, result.sources) and clears_margin(result.slips, options)
+  }
+
+  claim if succeeds {
+    every slip in result.slips { slip.gain == slip_gain(slip, result.sources, options, score) }
+  }
 
   var is_confirmed = List.filled(row_count, false)
   for row in options.confirmed {

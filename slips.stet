@@ -1,5 +1,6 @@
 // Describes a realignment as the slips that it undoes, and what each is worth.
 
+import ./rules { is_slip, lists_slips, lists_stretches, row_gain, slip_gain }
 import ./scoring { Options, empty_score }
 
 // Rows start..end, whose values have all slipped by the same amount. The value for each row is now
@@ -27,14 +28,32 @@ pub fn find_slips(
   options: Options,
   score: pure fn(Size, Size) -> Int,
 ) -> List<Slip> {
+  claim lists_slips(result, sources)
+  claim every slip in result { slip.gain == slip_gain(slip, sources, options, score) }
+
   var slips = List<Slip>(), start: Size = 0
-  for end in 0..=sources.size {
-    if end < sources.size and sources[end] != end { continue }
+  for end, source in sources {
+    invariant start <= end and every row in start..end { sources[row] != row }
+    invariant every slip in slips { slip.end < start and is_slip(slip, sources) }
+    invariant every slip in slips { slip.gain == slip_gain(slip, sources, options, score) }
+    invariant every lower in 0..slips.size {
+      every upper in 0..lower { slips[upper].end < slips[lower].start }
+    }
+
+    invariant every row in 0..start {
+      sources[row] == row or any slip in slips { slip.start <= row < slip.end }
+    }
+
+    if source != end { continue }
     if start < end {
       slips.push(describe_slip(sources, start, end, options, score))
     }
 
     start = end + 1
+  }
+
+  if start < sources.size {
+    slips.push(describe_slip(sources, start, sources.size, options, score))
   }
 
   slips
@@ -47,6 +66,11 @@ fn describe_slip(
   options: Options,
   score: pure fn(Size, Size) -> Int,
 ) -> Slip {
+  require start <= end <= sources.size
+  claim result.start == start and result.end == end
+  claim lists_stretches(result.stretches, sources, start, end)
+  claim result.gain == slip_gain(result, sources, options, score)
+
   stretches = find_stretches(sources, start, end)
 
   // The offset changes at the top of each stretch, and once more if it has to change back.
@@ -56,8 +80,13 @@ fn describe_slip(
 }
 
 fn find_stretches(sources: [Size?], start: Size, end: Size) -> List<Stretch> {
+  require start <= end <= sources.size
+  claim lists_stretches(result, sources, start, end)
+
   var stretches = List<Stretch>()
   for row in start..end {
+    invariant lists_stretches(stretches, sources, start, row)
+
     source = sources[row] else continue
     offset = source - row
     if edit stretches.last() is some(last) and last.end == row and last.offset == offset {
@@ -76,8 +105,13 @@ fn improvement(
   end: Size,
   score: pure fn(Size, Size) -> Int,
 ) -> i128 {
+  require start <= end <= sources.size
+  claim result == range_list(start, end).sum(row => row_gain(sources, row, score))
+
   var total: i128 = 0
   for row in start..end {
+    invariant total == range_list(start, row).sum(above => row_gain(sources, above, score))
+
     before = score(row, row)
     after = if sources[row] is some(source) { score(source, row) } else { empty_score(before) }
     total += i128(after) - before
