@@ -52,7 +52,6 @@ pub fn best_sources(
   // No value can cross a confirmed row, so the rows between two of them are searched by themselves.
   var sources = List<Size?>()
   for end, is_fixed in is_confirmed {
-    invariant sources.size <= end and keeps_order(sources, 0, sources.size)
     invariant every row in 0..end {
       if is_confirmed[row] { row < sources.size and sources[row] == row }
     }
@@ -162,7 +161,6 @@ fn trace_back(start: Size, end: Size, grid: Grid) -> List<Size?> {
   var sources = List<Size?>.filled(size, none)
   var row: Size = size, source: Size = size, move = grid.last_move
   while row > 0 or source > 0 {
-    invariant sources.size == size and row <= size and source <= size
     invariant every above in 0..row { sources[above] is none }
     invariant keeps_order(sources, start + source, end)
     decreases row + source

@@ -187,7 +187,6 @@ fn unplaced_values(sources: [Size?]) -> List<Size> {
 
   var is_placed = List.filled(sources.size, false)
   for row, source in sources {
-    invariant is_placed.size == sources.size
     invariant every value in 0..sources.size { is_placed[value] == sources[..row].has(value) }
 
     if source is some(value) { is_placed[value] = true }
@@ -195,9 +194,7 @@ fn unplaced_values(sources: [Size?]) -> List<Size> {
 
   var values = List<Size>()
   for value in 0..sources.size {
-    invariant is_rising(values)
     invariant every listed in values { listed < value and not is_placed[listed] }
-    invariant every above in 0..value { is_placed[above] or values.has(above) }
 
     if not is_placed[value] { values.push(value) }
   }

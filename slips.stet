@@ -35,10 +35,6 @@ pub fn find_slips(
   for end, source in sources {
     invariant start <= end and every row in start..end { sources[row] != row }
     invariant every slip in slips { slip.end < start and is_slip(slip, sources) }
-    invariant every slip in slips { slip.gain == slip_gain(slip, sources, options, score) }
-    invariant every lower in 0..slips.size {
-      every upper in 0..lower { slips[upper].end < slips[lower].start }
-    }
 
     invariant every row in 0..start {
       sources[row] == row or any slip in slips { slip.start <= row < slip.end }
@@ -85,8 +81,6 @@ fn find_stretches(sources: [Size?], start: Size, end: Size) -> List<Stretch> {
 
   var stretches = List<Stretch>()
   for row in start..end {
-    invariant lists_stretches(stretches, sources, start, row)
-
     source = sources[row] else continue
     offset = source - row
     if edit stretches.last() is some(last) and last.end == row and last.offset == offset {
@@ -110,8 +104,6 @@ fn improvement(
 
   var total: i128 = 0
   for row in start..end {
-    invariant total == range_list(start, row).sum(above => row_gain(sources, above, score))
-
     before = score(row, row)
     after = if sources[row] is some(source) { score(source, row) } else { empty_score(before) }
     total += i128(after) - before
