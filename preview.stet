@@ -8,7 +8,7 @@ pub data Block { start: Size, end: Size }
 // A displaced value that has no row to go to. It has a cell for each column of the block.
 pub data Extra<Cell> { row: Size, cells: List<Cell> }
 
-pub fn realigned<Cell: Owned + Copy>(
+pub fn realigned<Cell: Copy>(
   rows: [List<Cell>],
   block: Block,
   sources: [Size?],
@@ -19,7 +19,7 @@ pub fn realigned<Cell: Owned + Copy>(
   List.filled_by(rows.size, row => realigned_row(rows, block, row, sources[row]))
 }
 
-fn realigned_row<Cell: Owned + Copy>(
+fn realigned_row<Cell: Copy>(
   rows: [List<Cell>],
   block: Block,
   row: Size,
@@ -42,7 +42,7 @@ fn realigned_row<Cell: Owned + Copy>(
   cells
 }
 
-pub fn extra_cells<Cell: Owned + Copy>(
+pub fn extra_cells<Cell: Copy>(
   rows: [List<Cell>],
   block: Block,
   extra: [Size],

@@ -56,14 +56,14 @@ pub data Repair<Cell> {
 }
 
 // Returns the preview with a cell of the caller's choice in each hole, such as "".
-pub fn Repair.filled_with<Cell: Owned + Copy>(self, blank: Cell) -> List<List<Cell>> {
+pub fn Repair.filled_with<Cell: Copy>(self, blank: Cell) -> List<List<Cell>> {
   @preview.map(row => row.map(cell => cell else blank))
 }
 
 // Proposes a repair for one column. score(value, row) says how well a value fits the rest of a row.
 // Higher is better, and 0 is no better than an empty cell. The row is passed whole, so that its
 // columns keep their numbers, and the score should ignore the suspect one.
-pub fn repair_column<Cell: Owned + Copy>(
+pub fn repair_column<Cell: Copy>(
   rows: [List<Cell>],
   column: Size,
   options: Options,
@@ -92,7 +92,7 @@ pub fn repair_column<Cell: Owned + Copy>(
 
 // The same for adjacent columns that slipped together. The score is given just the block's cells as
 // the value.
-pub fn repair_block<Cell: Owned + Copy>(
+pub fn repair_block<Cell: Copy>(
   rows: [List<Cell>],
   block: Block,
   options: Options,

@@ -73,3 +73,9 @@ test "taking the extra values out of the column leaves just the preview's" (
   expect repair.preview.filter_map(row => row[1]) == kept
   expect repair.preview.filter_map(row => row[0]) == rows.map(row => row[0])
 }
+
+test "cells may borrow from the text that they were read from" {
+  rows: List<List<Str>> = "a,b1\nb,c1\nc,".lines().map(line => line.split(',').list())
+  repair = repair_column(rows, 1, options, (value, row) => 10 * Int(value.starts_with(row[0])))
+  expect repair.filled_with("?").map(row => row.join(",")) == ["a,?", "b,b1", "c,c1"]
+}
