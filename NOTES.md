@@ -14,3 +14,17 @@
 4. A shift is only proposed if it improves my score by my margin, after its charges.
 5. The columns that I didn't name are left alone.
 6. The stretches and missing cells that I'm told about are just what the preview shows.
+
+## Other rules
+- The proposal is the repair with the highest gain, less one margin for each stretch. A gain of
+  exactly the margin is enough.
+- If the hole could equally be in any of several rows, as among repeated values, the repair that
+  changes the fewest rows is proposed.
+- A change of offset either leaves rows empty or sets values aside, and never both. So a value that's
+  simply wrong isn't reported: it stays in its row, or moves along with its stretch.
+- The preview has as many rows as the table, and a blank is a value like any other. So the blank that
+  a deletion leaves at the bottom is listed as extra, and a last row that an insertion added is
+  listed as missing its value.
+- A slip that runs to the bottom of the table isn't charged for changing back. One that stops at a
+  confirmed row is.
+- A row that's left empty scores 0, or its present score if that's lower.

@@ -1,3 +1,95 @@
 # slipped
 
-Finds stretches where a column has shifted up or down against the others, and proposes a repair.
+Someone deletes one cell, and every postal code below it now belongs to the wrong town. This Stet
+package finds the stretches where a column has shifted up or down against the others, lists the
+cells that are likely missing or extra, and previews the repaired table. It never changes your rows.
+
+Add it with `stet add PATH/TO/THIS/FOLDER data/slipped`, and then:
+
+```stet
+import data/slipped { Options, repair_column }
+
+fn main() {
+  rows: List<List<Text>> = [
+    ["Berlin", "10115"],
+    ["Hamburg", "50667"],
+    ["Cologne", "80331"],
+    ["Munich", ""],
+  ]
+  prefixes = Map<Text, Text>.of_pairs([
+    ("Berlin", "10"), ("Hamburg", "20"), ("Cologne", "50"), ("Munich", "80"),
+  ])
+
+  options = Options { max_offset: 5, change_cost: 5, margin: 10 }
+  repair = repair_column(rows, 1, options, (code, row) => {
+    if prefixes.get(row[0]) is some(prefix) and code.starts_with(prefix) { 10 } else { 0 }
+  })
+
+  for row in repair.filled_with("?") { Console.print(row.join(" ")) }
+}
+```
+```text
+Berlin 10115
+Hamburg ?
+Cologne 50667
+Munich 80331
+```
+demo/main.stet reads a CSV with a header, and prints all that was found. To try it, use
+`stet build demo/main.stet -o tmp/demo && tmp/demo`.
+
+## Calls
+Rows and columns count from 0, and a range includes its `start` but not its `end`. Cells can be of
+any type that can be copied.
+
+| Call | For | Its score is given |
+|-|-|-|
+| `repair_column(rows, column, options, score)` | One column | A cell and a row |
+| `repair_block(rows, Block { start, end }, options, score)` | Adjacent columns that slipped together | The block's cells and a row |
+| `align(row_count, options, score)` | Data in any other form, such as your own records | The number of the row that the value is in now, and of the row to try it in |
+
+A call fails with a `Problem` if a confirmed row doesn't exist, a row is too short to have the
+suspect columns, or the block is empty.
+
+**The score** is an Int, and higher is better. Make it positive for a value that fits, and 0 for one
+that's no better than an empty cell. It may be negative, but emptying a row never counts as an
+improvement. The row is passed whole, so ignore its suspect columns.
+
+| Option | Meaning |
+|-|-|
+| `max_offset` | How many rows out of place a value may be. Slips add up, so three deletions need 3. Values that are further out won't be put right. |
+| `change_cost` | The charge for each change of offset, whatever its size, including the change back to 0. |
+| `margin` | What a slip's repair must gain for each of its stretches, after those charges. It's at least 1. |
+| `confirmed` | Rows that keep their values, such as a header. No value crosses one. This is optional. |
+
+If a fit scores 10, a `change_cost` of 15 and a `margin` of 30 need five mended rows for a slip that
+runs to the bottom, and six for one that ends sooner. Raise them if values often fit by chance.
+
+| In the result | Meaning |
+|-|-|
+| `slips` | Each run of rows that change, with its `gain` and its `stretches`. A stretch's `offset` is negative if its values slipped up. A slip can be repaired without the others. If there are none, nothing moves. |
+| `missing` | The rows that are left without a value. |
+| `extra` | The values that are left without a row, each with its `row` and `cells`. `align` gives just the rows. |
+| `sources` | For each row, the row that its value comes from, or none. |
+| `preview` | The repaired table, with none for a missing cell. `filled_with(blank)` fills those in. `align` has no preview. |
+
+Time and memory grow with rows × `max_offset`. The search scores up to 2 × `max_offset` + 1 values
+for each row, and keeps 3 bytes for each. A million rows with a `max_offset` of 10 and a cheap score
+took 0.4 s.
+
+## What's proved
+These hold for each call that returns. They're proved for tables of Text and Int, and for a score
+that could give any answers (proved.stet). rules.stet has their exact terms.
+- The column's values stay in order, and none is invented or used twice.
+- Every value is either placed or listed as extra, and never both.
+- Confirmed rows keep their values.
+- The preview has each value where `sources` says, and the other columns are unchanged.
+- The slips, stretches and missing rows are just those in `sources`, and each slip's `gain` is the
+  change in its rows' scores, less its charges.
+- A call fails only for the three reasons above.
+
+**Checked on every call:** each slip gains the margin. The search is built to ensure it, and a call
+would panic before it returned one that didn't.
+
+**Only tested:** that the repair is the best one, that it keeps within `max_offset`, that no call
+panics, and `filled_with`. The tests compare the search with every possible repair of tables of up
+to six rows, and plant slips in long ones.
