@@ -1,10 +1,12 @@
-// Compares align with trying every possible repair of a small table. The model shares no code with
-// the package.
+// Compares align with trying every possible repair of a small table, and with a plain search of a
+// long one. The models share no code with the package.
 
 import random
 import slipped { Options, align }
 
-type RowCount = Int where 0 <= it <= 6
+const small_size = 6
+
+type RowCount = Int where 0 <= it <= small_size
 
 // A value and the row that it's placed in.
 data Pair { row: Int, source: Int }
@@ -22,6 +24,40 @@ fn random_puzzle(size: Size, seed: u64) -> Puzzle {
     change_cost: rng.below(3),
     margin: 1 + rng.below(3),
     confirmed: List<Int>.filled_by(size, row => row).filter(_ => rng.below(8) == 0),
+  }
+
+  Puzzle { scores, options }
+}
+
+// A column of a few values that repeat, with cells deleted, inserted and mistyped. Some of its
+// slips add up to more than max_offset, and some run into a confirmed row.
+fn damaged_puzzle(size: Size, seed: u64) -> Puzzle {
+  var rng = random.new(seed)
+  kinds = 2 + rng.below(8)
+  wanted = List.filled_by(size, _ => rng.below(kinds))
+
+  var column = copy wanted
+  for _ in 0..size / 10 {
+    at = rng.below(column.size)
+    match rng.below(3) {
+      0 => column.remove_range(at, min(at + 1 + rng.below(3), column.size))
+      1 => column.insert(at, rng.below(kinds))
+      else => column[at] = rng.below(kinds)
+    }
+  }
+
+  // With some draws, even a value that fits scores below 0.
+  fit = rng.below(6) - 1
+  misfit = fit - 1 - rng.below(6)
+  scores = wanted.map(value => List.filled_by(size, source => {
+    if column.get(source) == value { fit } else { misfit }
+  }))
+
+  options = Options {
+    max_offset: 1 + rng.below(6),
+    change_cost: rng.below(5),
+    margin: 1 + rng.below(5),
+    confirmed: List<Int>.filled_by(rng.below(5), _ => rng.below(size)),
   }
 
   Puzzle { scores, options }
@@ -86,14 +122,59 @@ fn pairs_of(sources: [Size?]) -> List<Pair> {
   pairs
 }
 
+// The best rank of any repair, for a table that's too long to try them all. A repair is a chain of
+// pairs, so the best chain to a pair is the best one to some earlier pair, and one more link.
+fn Puzzle.best_rank(self) -> (Int, Int, Int) {
+  size = @scores.size
+  var chains = Map<Pair, (Int, Int, Int)>.of_pairs([(Pair { row: -1, source: -1 }, (0, 0, 0))])
+  for row in 0..=size {
+    for source in 0..=size {
+      if (source - row).abs() > @options.max_offset { continue }
+
+      // The only pair outside the table is the one that ends every chain.
+      if (row == size) != (source == size) { continue }
+
+      pair = Pair { row, source }
+      earlier = List.filled_by(source + 1, i => Pair { row: row - 1, source: i - 1 })
+        + List.filled_by(row, i => Pair { row: i - 1, source: source - 1 })
+      ranks = earlier.filter_map(last => @linked(try chains.get(last), last, pair))
+      if ranks.max() is some(best) { chains[pair] = best }
+    }
+  }
+
+  chains[Pair { row: size, source: size }]
+}
+
+// The rank of a chain that ends at `last`, once `pair` is added. It's none if that isn't allowed.
+fn Puzzle.linked(self, rank: (Int, Int, Int), last: Pair, pair: Pair) -> (Int, Int, Int)? {
+  var net = rank.0
+  for row in last.row + 1..pair.row {
+    if @options.confirmed.has(row) { return none }
+    net -= max(@scores[row][row], 0)
+  }
+
+  if pair.row == @scores.size { return (net, rank.1, rank.2) }
+  is_moved = pair.row != pair.source
+  if is_moved and @options.confirmed.has(pair.row) { return none }
+
+  is_change = pair.source - pair.row != last.source - last.row
+  net += @scores[pair.row][pair.source] - @scores[pair.row][pair.row]
+  if is_change { net -= @options.change_cost }
+  if is_change and is_moved { net -= @options.margin }
+  (net, rank.1 + Int(is_change and is_moved), rank.2 + Int(not is_moved))
+}
+
 fn expect_best_repair(puzzle: Puzzle) {
   size = puzzle.scores.size
   found = align(size, puzzle.options, (source, row) => puzzle.scores[row][source])
   pairs = pairs_of(found.sources)
   expect puzzle.allows(pairs)
+  expect puzzle.rank(pairs) == puzzle.best_rank()
 
-  allowed = all_placements(size).filter(other => puzzle.allows(other))
-  expect allowed.all(other => puzzle.rank(other) <= puzzle.rank(pairs))
+  if size <= small_size {
+    allowed = all_placements(size).filter(other => puzzle.allows(other))
+    expect allowed.all(other => puzzle.rank(other) <= puzzle.rank(pairs))
+  }
 
   // Each slip is a repair in its own right, and is worth what it says.
   for slip in found.slips {
@@ -123,4 +204,17 @@ test "nor of any three rows whose values either fit or don't" {
       expect_best_repair(Puzzle { scores, options })
     }
   }
+}
+
+test "nor of a long column with repeated values, negative scores and confirmed rows" (seed: u64) {
+  expect_best_repair(damaged_puzzle(80, seed))
+}
+
+test "most of those columns are worth repairing, so that isn't an empty test" {
+  puzzles = List.filled_by(20, seed => damaged_puzzle(80, u64(seed)))
+  expect puzzles.count(puzzle => puzzle.best_rank().1 > 1) > 10
+}
+
+test "no repair of a long table whose scores are all noise is better" (seed: u64) {
+  expect_best_repair(random_puzzle(40, seed))
 }

@@ -33,7 +33,14 @@ test "cells that were deleted or inserted are found exactly" (seed: u64) {
     next += 1
   }
 
-  found = align(size, options, (source, row) => if column[source] == row { 10 } else { 0 })
+  // Neither a penalty for a misfit nor confirming rows that are right should change the answer.
+  misfit = each(0, -7)
+  right_rows = List<Int>.filled_by(size, row => row).filter(row => column[row] == row)
+  confirmed = if each(false, true) { right_rows } else { [] }
+  found = align(size, Options { ..options, confirmed }, (source, row) => {
+    if column[source] == row { 10 } else { misfit }
+  })
+
   for row, source in found.sources { expect source == column.find(row) }
   expect found.missing == deleted + List<Size>.filled_by(max(size - next, 0), i => next + i)
   expect found.extra == List<Size>.filled_by(size, row => row).filter(row => column[row] == junk)
