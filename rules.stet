@@ -104,6 +104,11 @@ pub spec fn slip_gain(
     - changes * options.change_cost
 }
 
+// It's empty for the largest Size, which is a column that no row has.
+pub spec fn only_column(column: Size) -> Block {
+  Block { start: column, end: min(column + 1, Size.largest()) }
+}
+
 // The score of one row's cell in another row.
 pub spec fn cell_score<Cell>(
   rows: [List<Cell>],

@@ -6,7 +6,7 @@ pub module
 import ./preview { extra_cells, realigned }
 import ./rules {
   block_score, cell_score, clears_margin, is_faithful, is_rising, keeps_confirmed, keeps_order,
-  lists_extra, lists_missing, lists_slips, slip_gain,
+  lists_extra, lists_missing, lists_slips, only_column, slip_gain,
 }
 import ./scoring
 import ./search
@@ -71,9 +71,7 @@ pub fn repair_column<Cell: Copy>(
 ) -> Repair<Cell> fails Problem {
   claim succeeds
     == (rows.all(row => column < row.size) and options.confirmed.all(row => 0 <= row < rows.size))
-  claim if succeeds {
-    is_faithful(result, rows, Block { start: column, end: column + 1 }, options)
-  }
+  claim if succeeds { is_faithful(result, rows, only_column(column), options) }
 
   claim if succeeds {
     every slip in result.slips {
@@ -86,8 +84,10 @@ pub fn repair_column<Cell: Copy>(
     }
   }
 
-  block = Block { start: column, end: column + 1 }
-  repair_block(rows, block, options, (cells, row) => score(cells[0], row))
+  // A Block can't end past the largest Size. No row has either of the last two columns, so the
+  // answer is the same for both.
+  start = min(column, Size.largest() - 1)
+  repair_block(rows, Block { start, end: start + 1 }, options, (cells, row) => score(cells[0], row))
 }
 
 // The same for adjacent columns that slipped together. The score is given just the block's cells as

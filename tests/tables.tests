@@ -79,3 +79,9 @@ test "cells may borrow from the text that they were read from" {
   repair = repair_column(rows, 1, options, (value, row) => 10 * Int(value.starts_with(row[0])))
   expect repair.filled_with("?").map(row => row.join(",")) == ["a,?", "b,b1", "c,c1"]
 }
+
+test "the largest column is refused like any other that the rows don't have" {
+  column = each(1, Size.largest() - 1, Size.largest())
+  expect repair_column(table_of(["a"]), column, options, (_, _) => 0) fails :short_row(0)
+  expect repair_column(table_of([]), column, options, (_, _) => 0).preview.is_empty()
+}
