@@ -42,6 +42,18 @@ pub spec fn keeps_confirmed(sources: [Size?], confirmed: [Int]) -> Bool {
   every row in confirmed { 0 <= row < sources.size and sources[row] == row }
 }
 
+// The row is confirmed, and the table doesn't have it.
+pub spec fn is_stray_confirmed(row: Int, confirmed: [Int], row_count: Int) -> Bool {
+  confirmed.has(row) and not (0 <= row < row_count)
+}
+
+// The row has fewer cells than are needed, and none above it does.
+pub spec fn is_first_short_row<Cell>(row: Int, rows: [List<Cell>], needed: Int) -> Bool {
+  0 <= row < rows.size
+    and rows[row].size < needed
+    and every above in 0..row { rows[above].size >= needed }
+}
+
 // The slips are just the runs of rows that don't keep their values.
 pub spec fn lists_slips(slips: [Slip], sources: [Size?]) -> Bool {
   (every slip in slips { is_slip(slip, sources) })

@@ -5,8 +5,8 @@ pub module
 
 import ./preview { extra_cells, realigned }
 import ./rules {
-  block_score, cell_score, clears_margin, is_faithful, is_rising, keeps_confirmed, keeps_order,
-  lists_extra, lists_missing, lists_slips, only_column, slip_gain,
+  block_score, cell_score, clears_margin, is_faithful, is_first_short_row, is_stray_confirmed,
+  keeps_confirmed, keeps_order, lists_extra, lists_missing, lists_slips, only_column, slip_gain,
 }
 import ./scoring
 import ./search
@@ -71,6 +71,9 @@ pub fn repair_column<Cell: Copy>(
 ) -> Repair<Cell> fails Problem {
   claim succeeds
     == (rows.all(row => column < row.size) and options.confirmed.all(row => 0 <= row < rows.size))
+  claim never fails :empty_block
+  claim if fails :short_row(row) { is_first_short_row(row, rows, column + 1) }
+  claim if fails :no_such_row(row) { is_stray_confirmed(row, options.confirmed, rows.size) }
   claim if succeeds { is_faithful(result, rows, only_column(column), options) }
 
   claim if succeeds {
@@ -102,6 +105,9 @@ pub fn repair_block<Cell: Copy>(
     == (block.start < block.end
       and rows.all(row => block.end <= row.size)
       and options.confirmed.all(row => 0 <= row < rows.size))
+  claim if fails :empty_block { block.end <= block.start }
+  claim if fails :short_row(row) { is_first_short_row(row, rows, block.end) }
+  claim if fails :no_such_row(row) { is_stray_confirmed(row, options.confirmed, rows.size) }
   claim if succeeds { is_faithful(result, rows, block, options) }
   claim if succeeds {
     every slip in result.slips {
@@ -138,6 +144,8 @@ pub fn repair_block<Cell: Copy>(
 pub fn align(row_count: Size, options: Options, score: pure fn(Size, Size) -> Int) -> Alignment
     fails Problem {
   claim fails == options.confirmed.any(row => row < 0 or row >= row_count)
+  claim never fails :empty_block, not fails :short_row(_)
+  claim if fails :no_such_row(row) { is_stray_confirmed(row, options.confirmed, row_count) }
   claim if succeeds {
     result.sources.size == row_count and keeps_order(result.sources, 0, row_count)
   }

@@ -1,4 +1,4 @@
-import slipped { Block, Extra, Options, Stretch, repair_block, repair_column }
+import slipped { Block, Extra, Options, Problem, Stretch, repair_block, repair_column }
 
 const options = Options { max_offset: 3, change_cost: 5, margin: 10 }
 
@@ -84,4 +84,15 @@ test "the largest column is refused like any other that the rows don't have" {
   column = each(1, Size.largest() - 1, Size.largest())
   expect repair_column(table_of(["a"]), column, options, (_, _) => 0) fails :short_row(0)
   expect repair_column(table_of([]), column, options, (_, _) => 0).preview.is_empty()
+}
+
+test "the first short row is the one that's named" {
+  rows = table_of(["a,b,c", "a,b", "a"])
+  expect repair_block(rows, Block { start: 0, end: 3 }, options, (_, _) => 0) fails :short_row(1)
+}
+
+test "each problem says what's wrong, and where" {
+  expect "{Problem.no_such_row(-1)}" == "row -1 is confirmed, but the table has no such row"
+  expect "{Problem.short_row(2)}" == "row 2 is too short to have the suspect columns"
+  expect "{Problem.empty_block}" == "the block has no columns"
 }
