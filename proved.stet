@@ -24,3 +24,30 @@ pub fn repair_block_by_any_score(
 ) -> Repair<Text> {
   repair_block(rows, block, options, (cells, row) => scores.get((copy cells, copy row)) else 0)
 }
+
+// The table that a user saves has the suspect column in its new order, and nothing else is changed.
+pub fn saved_table(
+  rows: [List<Text>],
+  column: Size,
+  options: Options,
+  scores: Map<(Text, List<Text>), Int>,
+  blank: Text,
+) -> (List<List<Text>>, List<Size?>) {
+  claim if succeeds {
+    (saved, sources) = result
+    saved.size == rows.size and sources.size == rows.size and every row, cells in saved {
+      cells.size == rows[row].size and every at, cell in cells {
+        if at != column {
+          cell == rows[row][at]
+        } else if sources[row] is some(source) {
+          cell == rows[source][column]
+        } else {
+          cell == blank
+        }
+      }
+    }
+  }
+
+  repair = repair_column_by_any_score(rows, column, options, scores)
+  (repair.filled_with(blank), repair.sources)
+}

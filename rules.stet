@@ -184,6 +184,19 @@ pub spec fn shows_table<Cell>(
   }
 }
 
+// The table is the preview, cell for cell, with the blank wherever that has none.
+pub spec fn fills_holes<Cell>(filled: [List<Cell>], preview: [List<Cell?>], blank: Cell) -> Bool {
+  filled.size == preview.size and every row, cells in filled {
+    cells.size == preview[row].size and every column, cell in cells {
+      if preview[row][column] is some(shown) {
+        identical(cell, shown)
+      } else {
+        identical(cell, blank)
+      }
+    }
+  }
+}
+
 // Each extra value has the cells that its row has now.
 pub spec fn shows_extra<Cell>(extra: [Extra<Cell>], rows: [List<Cell>], block: Block) -> Bool {
   every value in extra {

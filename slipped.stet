@@ -5,8 +5,9 @@ pub module
 
 import ./preview { extra_cells, realigned }
 import ./rules {
-  block_score, cell_score, clears_margin, is_faithful, is_first_short_row, is_stray_confirmed,
-  keeps_confirmed, keeps_order, lists_extra, lists_missing, lists_slips, only_column, slip_gain,
+  block_score, cell_score, clears_margin, fills_holes, is_faithful, is_first_short_row,
+  is_stray_confirmed, keeps_confirmed, keeps_order, lists_extra, lists_missing, lists_slips,
+  only_column, slip_gain,
 }
 import ./scoring
 import ./search
@@ -57,6 +58,8 @@ pub data Repair<Cell> {
 
 // Returns the preview with a cell of the caller's choice in each hole, such as "".
 pub fn Repair.filled_with<Cell: Copy>(self, blank: Cell) -> List<List<Cell>> {
+  claim fills_holes(result, @preview, blank)
+
   @preview.map(row => row.map(cell => cell else blank))
 }
 
