@@ -25,6 +25,27 @@ pub fn repair_block_by_any_score(
   repair_block(rows, block, options, (cells, row) => scores.get((copy cells, copy row)) else 0)
 }
 
+// A generic function is only proved for the types that it's given, so here are the same for Ints.
+pub fn repair_int_column_by_any_score(
+  rows: [List<Int>],
+  column: Size,
+  options: Options,
+  scores: Map<(Int, List<Int>), Int>,
+) -> Repair<Int> {
+  repair_column(rows, column, options, (value, row) => scores.get((value, copy row)) else 0)
+}
+
+pub fn repair_int_block_by_any_score(
+  rows: [List<Int>],
+  block: Block,
+  options: Options,
+  scores: Map<(List<Int>, List<Int>), Int>,
+) -> Repair<Int> {
+  repair_block(rows, block, options, (cells, row) => scores.get((copy cells, copy row)) else 0)
+}
+
+pub fn fill_ints(repair: Repair<Int>, blank: Int) -> List<List<Int>> { repair.filled_with(blank) }
+
 // The table that a user saves has the suspect column in its new order, and nothing else is changed.
 pub fn saved_table(
   rows: [List<Text>],
