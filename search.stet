@@ -7,6 +7,9 @@
 // Each stretch is charged the margin as well. So the best path has no slip that gains less than its
 // margins, since the same path without that slip would be better.
 
+part proofs/search
+
+import ./ranking { Puzzle, Worth, puzzle_of }
 import ./rules { keeps_order }
 import ./scoring { Options, empty_score }
 
@@ -57,12 +60,11 @@ pub fn best_sources(
     }
 
     if not is_fixed { continue }
-    extend_to(edit sources, end, options.change_cost, options, score)
+    extend_to(edit sources, end, is_confirmed.size, options, score)
     sources.push(end)
   }
 
-  // A slip that runs to the end of the table never changes back, so its last gap is free.
-  extend_to(edit sources, is_confirmed.size, 0, options, score)
+  extend_to(edit sources, is_confirmed.size, is_confirmed.size, options, score)
   sources
 }
 
@@ -70,32 +72,34 @@ pub fn best_sources(
 fn extend_to(
   edit sources: List<Size?>,
   end: Size,
-  last_gap_cost: Int,
+  row_count: Size,
   options: Options,
   score: pure fn(Size, Size) -> Int,
 ) {
-  require sources.size <= end
+  require sources.size <= end <= row_count
   claim sources.size == end and (old sources).is_prefix_of(sources)
   claim if keeps_order(old sources, 0, old sources.size) { keeps_order(sources, 0, end) }
 
   start = sources.size
   if start == end { return }
-  grid = explore(
-    end - start,
-    last_gap_cost,
-    options,
-    (source, row) => score(start + source, start + row),
-  )
+  grid = explore(start, end, row_count, options, score)
   sources.append(trace_back(start, end, grid))
 }
 
-// Here and in the Grid, rows count from the first one that's being searched.
+// Searches rows start..end. Here and in the Grid, rows count from start.
 fn explore(
-  size: Size,
-  last_gap_cost: Int,
+  start: Size,
+  end: Size,
+  row_count: Size,
   options: Options,
   score: pure fn(Size, Size) -> Int,
 ) -> Grid {
+  spec band = Band { puzzle: puzzle_of(row_count, options, score), start, end }
+
+  require start < end <= row_count
+  claim band.is_explored(result)
+
+  size = end - start
   reach = min(options.max_offset, size)
   width = 2 * reach + 1
   var trails = List.filled((size + 1) * width, Trail {})
@@ -108,16 +112,34 @@ fn explore(
   here[reach].placed = Merit {}
 
   for row in 0..size {
-    own_score = score(row, row)
-    for offset in max(-reach, -row)..=min(reach, size - row) {
+    invariant here.size == width and below.size == width and trails.size == (size + 1) * width
+    invariant band.has_arrivals(here, start + row)
+    invariant every paths in here { paths.set_aside is none }
+    invariant every paths in below { paths == Paths {} }
+    invariant band.has_trails(trails, start + row, start)
+
+    own_score = score(start + row, start + row)
+    for offset in max(-reach, -row)..min(reach, size - row) + 1 {
+      spec source = start + row + offset
+
+      invariant here.size == width and below.size == width and trails.size == (size + 1) * width
+      invariant band.has_arrivals(here, start + row)
+      invariant if band.has(start + row, source) {
+        worth_of(here[offset + reach].set_aside) == band.bests(start + row, source).set_aside
+      }
+
+      invariant band.has_arrivals_before(below, start + row + 1, source)
+      invariant band.has_trails(trails, start + row, source)
+
       at = offset + reach
       paths = here[at]
+      spec old_trails = trails
       edit trail = trails[row * width + at]
 
       if row + offset < size {
         before = paths.best_after(if offset == 0 { change_back } else { new_stretch })
         trail.before_place = before.last_move
-        fit = if offset == 0 { own_score } else { score(row + offset, row) }
+        fit = if offset == 0 { own_score } else { score(start + row + offset, start + row) }
         below[at].placed = before.merit.map(merit => merit.with_row(fit, offset != 0))
       }
 
@@ -133,6 +155,8 @@ fn explore(
         trail.before_set_aside = before.last_move
         here[at + 1].set_aside = before.merit
       }
+
+      proof trail_is_added(band, old_trails, trails, start + row, source)
     }
 
     swap(edit here, edit below)
@@ -141,16 +165,23 @@ fn explore(
 
   // Any values that are left after the last row are extra.
   for at in 0..reach {
+    spec source = end + at - reach
+
+    invariant here.size == width and trails.size == (size + 1) * width
+    invariant band.has_arrivals(here, end)
+    invariant worth_of(here[at].set_aside) == band.bests(end, source).set_aside
+    invariant band.has_trails(trails, end, source)
+
+    spec old_trails = trails
     before = here[at].best_to_set_aside()
     trails[size * width + at].before_set_aside = before.last_move
     here[at + 1].set_aside = before.merit
+    proof trail_is_added(band, old_trails, trails, end, source)
   }
 
-  Grid {
-    reach,
-    trails,
-    last_move: here[reach].best_after(Charge { cost: last_gap_cost }).last_move,
-  }
+  // A slip that runs to the end of the table never changes back, so its last gap is free.
+  last_gap = if end < row_count { change_back } else { Charge {} }
+  Grid { reach, trails, last_move: here[reach].best_after(last_gap).last_move }
 }
 
 fn trace_back(start: Size, end: Size, grid: Grid) -> List<Size?> {
@@ -192,6 +223,8 @@ fn Grid.trail(self, row: Size, source: Size) -> Trail {
 
 // The best path of all, once those that end in a gap have paid for changing their offset.
 fn Paths.best_after(self, charge: Charge) -> Candidate {
+  claim result.is_best(self, :place, charge.worth())
+
   gap = better(
     Candidate { merit: @left_empty, last_move: :leave_empty },
     Candidate { merit: @set_aside, last_move: :set_aside },
@@ -204,10 +237,14 @@ fn Paths.best_after(self, charge: Charge) -> Candidate {
 }
 
 fn Paths.best_to_leave_empty(self) -> Candidate {
+  claim result.is_best(self, :leave_empty, Worth {})
+
   better(@without_gap(), Candidate { merit: @left_empty, last_move: :leave_empty })
 }
 
 fn Paths.best_to_set_aside(self) -> Candidate {
+  claim result.is_best(self, :set_aside, Worth {})
+
   better(@without_gap(), Candidate { merit: @set_aside, last_move: :set_aside })
 }
 

@@ -1,0 +1,186 @@
+// What `explore` works out, as a recurrence. Here rows count from the top of the table.
+
+part of search
+
+// Rows start..end, which are searched by themselves.
+spec data Band { puzzle: Puzzle, start: Int, end: Int }
+
+// Whether a path may be at this row with this as its next value.
+spec fn Band.has(self, row: Int, source: Int) -> Bool {
+  limit = @puzzle.options.max_offset
+  @start <= row <= @end and @start <= source <= @end and -limit <= source - row <= limit
+}
+
+// What the best paths to one position are worth, by their last move.
+spec data Bests { placed: Worth? = none, left_empty: Worth? = none, set_aside: Worth? = none }
+
+spec fn Band.bests(self, row: Int, source: Int) -> Bests {
+  opaque
+
+  decreases max(row + source - 2 * @start + 1, 0)
+
+  if not @has(row, source) { return Bests {} }
+  if row == @start and source == @start { return Bests { placed: Worth {} } }
+  Bests {
+    placed: added(
+      @bests(row - 1, source - 1).best_before(:place, @puzzle.change_worth(source - 1, row - 1)),
+      @puzzle.value_worth(source - 1, row - 1),
+    ),
+    left_empty: added(
+      @bests(row - 1, source).best_before(:leave_empty, Worth {}),
+      @puzzle.value_worth(none, row - 1),
+    ),
+    set_aside: @bests(row, source - 1).best_before(:set_aside, Worth {}),
+  }
+}
+
+spec fn Bests.ending_in(self, last: Move) -> Worth? {
+  match last {
+    :place => @placed
+    :leave_empty => @left_empty
+    :set_aside => @set_aside
+  }
+}
+
+// What a path that ends in `last` is worth as it starts on `next`, or none if it may not.
+spec fn Bests.between(self, last: Move, next: Move, change: Worth) -> Worth? {
+  if last is :place or last == next { return @ending_in(last) }
+  if next is :place { added(@ending_in(last), change) } else { none }
+}
+
+spec fn Bests.best_before(self, next: Move, change: Worth) -> Worth? {
+  gap = higher(@between(:leave_empty, next, change), @between(:set_aside, next, change))
+  higher(@between(:place, next, change), gap)
+}
+
+spec fn added(worth: Worth?, more: Worth) -> Worth? {
+  if worth is some(so_far) { so_far.plus(more) } else { none }
+}
+
+spec fn is_at_most(first: Worth?, second: Worth?) -> Bool {
+  lower = first else return true
+  second is some(upper) and lower.is_at_most(upper)
+}
+
+spec fn higher(first: Worth?, second: Worth?) -> Worth? {
+  if is_at_most(second, first) { first } else { second }
+}
+
+// Whether a best path that goes on by `next` can end in `last`. Ties may go either way.
+spec fn Bests.leads(self, last: Move, next: Move, change: Worth) -> Bool {
+  @between(last, next, change) == @best_before(next, change)
+}
+
+// The code's values, in those terms.
+spec fn worth_of(merit: Merit?) -> Worth? {
+  found = merit else return none
+  Worth { score: found.score, stretches: found.stretches, disturbed_rows: found.disturbed_rows }
+}
+
+spec fn Paths.bests(self) -> Bests {
+  Bests {
+    placed: worth_of(@placed),
+    left_empty: worth_of(@left_empty),
+    set_aside: worth_of(@set_aside),
+  }
+}
+
+spec fn Charge.worth(self) -> Worth { Worth { score: -@cost, stretches: @stretches } }
+
+spec fn Candidate.is_best(self, paths: Paths, next: Move, change: Worth) -> Bool {
+  worth_of(@merit) == paths.bests().best_before(next, change)
+    and paths.bests().leads(@last_move, next, change)
+}
+
+// For each move that stays in the band, the trail names the move before it on a best path.
+spec fn Band.is_trail(self, trail: Trail, row: Int, source: Int) -> Bool {
+  opaque
+  bests = @bests(row, source)
+  change = @puzzle.change_worth(source, row)
+  (if @has(row + 1, source + 1) { bests.leads(trail.before_place, :place, change) })
+    and (if @has(row + 1, source) {
+      bests.leads(trail.before_leave_empty, :leave_empty, Worth {})
+    })
+    and (if @has(row, source + 1) { bests.leads(trail.before_set_aside, :set_aside, Worth {}) })
+}
+
+spec fn Band.reach(self) -> Int { min(@puzzle.options.max_offset, @end - @start) }
+
+// Where a position's trail is kept.
+spec fn Band.cell(self, row: Int, source: Int) -> Int {
+  opaque
+  (row - @start) * (2 * @reach() + 1) + source - row + @reach()
+}
+
+spec fn Band.trail(self, trails: [Trail], row: Int, source: Int) -> Trail {
+  trails.get(@cell(row, source)) else Trail {}
+}
+
+// The trails are right for each position that comes before this one.
+spec fn Band.has_trails(self, trails: [Trail], next_row: Int, next_source: Int) -> Bool {
+  opaque
+  every row in @start..next_row + 1 {
+    every source in @start..@end + 1 {
+      if @has(row, source) and (row < next_row or source < next_source) {
+        @is_trail(@trail(trails, row, source), row, source)
+      }
+    }
+  }
+}
+
+spec fn Band.is_explored(self, grid: Grid) -> Bool {
+  grid.reach == @reach()
+    and grid.trails.size == (@end - @start + 1) * (2 * @reach() + 1)
+    and @has_trails(grid.trails, @end, @end)
+    and @bests(@end, @end).leads(grid.last_move, :place, @puzzle.change_worth(@end, @end))
+}
+
+// The paths to a row are all known, but for those that end by setting a value aside.
+spec fn Band.has_arrivals(self, paths: [Paths], row: Int) -> Bool {
+  every at, found in paths {
+    source = row + at - @reach()
+    if @has(row, source) {
+      worth_of(found.placed) == @bests(row, source).placed
+        and worth_of(found.left_empty) == @bests(row, source).left_empty
+    }
+  }
+}
+
+// The paths to a row are known as far as they come from positions above it before next_source.
+spec fn Band.has_arrivals_before(self, paths: [Paths], row: Int, next_source: Int) -> Bool {
+  every at, found in paths {
+    source = row + at - @reach()
+    bests = @bests(row, source)
+    found.set_aside is none
+      and if @has(row, source) {
+        worth_of(found.placed) == (if source - 1 < next_source { bests.placed } else { none })
+          and worth_of(found.left_empty)
+            == (if source < next_source { bests.left_empty } else { none })
+      }
+  }
+}
+
+proof fn cells_rise(band: Band, row: Int, source: Int, later_row: Int, later_source: Int) {
+  require band.has(row, source), band.has(later_row, later_source)
+  require row < later_row or (row == later_row and source < later_source)
+  claim band.cell(row, source) < band.cell(later_row, later_source)
+}
+
+proof fn trail_is_added(band: Band, before: [Trail], after: [Trail], row: Int, source: Int) {
+  at = band.cell(row, source)
+
+  require band.has(row, source), band.has_trails(before, row, source)
+  require after.size == before.size, 0 <= at < after.size
+  require every i in 0..at { after[i] == before[i] }
+  require band.is_trail(after[at], row, source)
+
+  claim band.has_trails(after, row, source + 1)
+
+  prove every r in band.start..row + 1 {
+    every s in band.start..band.end + 1 {
+      if band.has(r, s) and (r < row or s < source) { band.cell(r, s) < at }
+    }
+  } by {
+    cells_rise(band, r, s, row, source)
+  }
+}
