@@ -42,6 +42,28 @@ pub spec fn keeps_confirmed(sources: [Size?], confirmed: [Int]) -> Bool {
   every row in confirmed { 0 <= row < sources.size and sources[row] == row }
 }
 
+pub spec fn keeps_within(sources: [Size?], max_offset: Int) -> Bool {
+  every row, source in sources {
+    if source is some(value) { -max_offset <= value - row <= max_offset }
+  }
+}
+
+// No value is set aside where rows are left empty, since that would just throw it out of its row.
+// So below an empty row, the values carry on from where they left off.
+pub spec fn has_plain_gaps(sources: [Size?]) -> Bool {
+  (every row in 1..sources.size {
+    if sources[row - 1] is none and sources[row] is some(value) { carries_on(sources, value) }
+  })
+    and (sources.is_empty()
+      or sources[sources.size - 1] is not none
+      or carries_on(sources, sources.size))
+}
+
+// The value before this one is placed, if there is one.
+pub spec fn carries_on(sources: [Size?], value: Int) -> Bool {
+  value == 0 or any source in sources { source == value - 1 }
+}
+
 // The row is confirmed, and the table doesn't have it.
 pub spec fn is_stray_confirmed(row: Int, confirmed: [Int], row_count: Int) -> Bool {
   confirmed.has(row) and not (0 <= row < row_count)
@@ -214,6 +236,8 @@ pub spec fn is_faithful<Cell>(
 ) -> Bool {
   keeps_order(repair.sources, 0, rows.size)
     and keeps_confirmed(repair.sources, options.confirmed)
+    and keeps_within(repair.sources, options.max_offset)
+    and has_plain_gaps(repair.sources)
     and lists_slips(repair.slips, repair.sources)
     and clears_margin(repair.slips, options)
     and lists_missing(repair.missing, repair.sources)

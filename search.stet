@@ -7,10 +7,10 @@
 // Each stretch is charged the margin as well. So the best path has no slip that gains less than its
 // margins, since the same path without that slip would be better.
 
-part proofs/search
+part proofs/search, proofs/path
 
 import ./ranking { Puzzle, Worth, puzzle_of }
-import ./rules { keeps_order }
+import ./rules { carries_on, has_plain_gaps, keeps_order, keeps_within }
 import ./scoring { Options, empty_score }
 
 // A gap is a run of leave_empty or a run of set_aside, and never both. Together they would just
@@ -48,6 +48,7 @@ pub fn best_sources(
   score: pure fn(Size, Size) -> Int,
 ) -> List<Size?> {
   claim result.size == is_confirmed.size and keeps_order(result, 0, result.size)
+  claim keeps_within(result, options.max_offset) and has_plain_gaps(result)
   claim every row, is_fixed in is_confirmed {
     if is_fixed { result[row] == row }
   }
@@ -58,6 +59,10 @@ pub fn best_sources(
     invariant every row in 0..end {
       if is_confirmed[row] { row < sources.size and sources[row] == row }
     }
+
+    invariant is_settled(sources)
+      and keeps_within(sources, options.max_offset)
+      and has_plain_gaps(sources)
 
     if not is_fixed { continue }
     extend_to(edit sources, end, is_confirmed.size, options, score)
@@ -76,14 +81,21 @@ fn extend_to(
   options: Options,
   score: pure fn(Size, Size) -> Int,
 ) {
+  spec band = Band { puzzle: puzzle_of(row_count, options, score), start: old sources.size, end }
+
   require sources.size <= end <= row_count
+  proved require is_settled(sources)
+  proved require keeps_within(sources, options.max_offset) and has_plain_gaps(sources)
+  claim keeps_within(sources, options.max_offset) and has_plain_gaps(sources)
   claim sources.size == end and (old sources).is_prefix_of(sources)
   claim if keeps_order(old sources, 0, old sources.size) { keeps_order(sources, 0, end) }
 
   start = sources.size
   if start == end { return }
   grid = explore(start, end, row_count, options, score)
+  proof end_leads_back(band, grid)
   sources.append(trace_back(start, end, grid))
+  proof path_extends(band, grid, old sources, sources)
 }
 
 // Searches rows start..end. Here and in the Grid, rows count from start.
@@ -186,15 +198,26 @@ fn explore(
 
 fn trace_back(start: Size, end: Size, grid: Grid) -> List<Size?> {
   require start <= end
+  proved require grid.leads_back(start, end, end, grid.last_move)
+  claim result == grid.path(start, end, end, grid.last_move)
   claim result.size == end - start and keeps_order(result, start, end)
 
   size = end - start
   var sources = List<Size?>.filled(size, none)
   var row: Size = size, source: Size = size, move = grid.last_move
   while row > 0 or source > 0 {
+    invariant row <= size and sources.size == size
+    invariant grid.leads_back(start, start + row, start + source, move)
+    invariant grid.path(start, end, end, grid.last_move)
+      == grid.path(start, start + row, start + source, move) + sources[row..]
     invariant every above in 0..row { sources[above] is none }
     invariant keeps_order(sources, start + source, end)
     decreases row + source
+
+    proof {
+      unfold grid.leads_back(start, start + row, start + source, move) 1
+      unfold grid.path(start, start + row, start + source, move) 1
+    }
 
     match move {
       :place => {

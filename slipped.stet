@@ -5,9 +5,9 @@ pub module
 
 import ./preview { extra_cells, realigned }
 import ./rules {
-  block_score, cell_score, clears_margin, fills_holes, is_faithful, is_first_short_row,
-  is_stray_confirmed, keeps_confirmed, keeps_order, lists_extra, lists_missing, lists_slips,
-  only_column, slip_gain,
+  block_score, cell_score, clears_margin, fills_holes, has_plain_gaps, keeps_within, is_faithful,
+  is_first_short_row, is_stray_confirmed, keeps_confirmed, keeps_order, lists_extra, lists_missing,
+  lists_slips, only_column, slip_gain,
 }
 import ./scoring
 import ./search
@@ -156,6 +156,8 @@ pub fn align(row_count: Size, options: Options, score: pure fn(Size, Size) -> In
   claim if succeeds { lists_extra(result.extra, result.sources) }
   claim if succeeds { lists_missing(result.missing, result.sources) }
   claim if succeeds { keeps_confirmed(result.sources, options.confirmed) }
+  claim if succeeds { keeps_within(result.sources, options.max_offset) }
+  claim if succeeds { has_plain_gaps(result.sources) }
   claim if succeeds {
     lists_slips(result.slips, result.sources) and clears_margin(result.slips, options)
   }

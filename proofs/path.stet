@@ -1,0 +1,193 @@
+// The path that `trace_back` follows, and the repair that it stands for.
+
+part of search
+
+// A search can start below these rows, since the last of them keeps its value.
+spec fn is_settled(sources: [Size?]) -> Bool {
+  sources.is_empty() or sources[sources.size - 1] == sources.size - 1
+}
+
+// A position, and the move that led there.
+spec data Step { row: Int, source: Int, move: Move }
+
+// Here `start` is the first row that the grid is for.
+spec fn Grid.cell(self, start: Int, row: Int, source: Int) -> Int {
+  (row - start) * (2 * @reach + 1) + source - row + @reach
+}
+
+spec fn Grid.previous(self, start: Int, row: Int, source: Int, move: Move) -> Step {
+  last_row = if move is :set_aside { row } else { row - 1 }
+  last_source = if move is :leave_empty { source } else { source - 1 }
+  trail = @trails.get(@cell(start, last_row, last_source)) else Trail {}
+  last_move = match move {
+    :place => trail.before_place
+    :leave_empty => trail.before_leave_empty
+    :set_aside => trail.before_set_aside
+  }
+
+  Step { row: last_row, source: last_source, move: last_move }
+}
+
+// From here the trails lead back to the start, without leaving the grid.
+spec fn Grid.leads_back(self, start: Int, row: Int, source: Int, move: Move) -> Bool {
+  opaque
+
+  decreases max(row + source - 2 * start, 0)
+
+  if row == start and source == start { return true }
+  last = @previous(start, row, source, move)
+  last.row >= start
+    and last.source >= start
+    and 0 <= @cell(start, last.row, last.source) < @trails.size
+    and @leads_back(start, last.row, last.source, last.move)
+}
+
+// The sources of rows start..row, on the path that the trails lead back along.
+spec fn Grid.path(self, start: Int, row: Int, source: Int, move: Move) -> List<Int?> {
+  opaque
+
+  decreases max(row + source - 2 * start + 2, 0)
+
+  if row < start or source < start or (row == start and source == start) { return [] }
+  last = @previous(start, row, source, move)
+  above = @path(start, last.row, last.source, last.move)
+  match move {
+    :place => above + [source - 1]
+    :leave_empty => above + [none]
+    :set_aside => above
+  }
+}
+
+// Leaving each value where it is makes a path, so the end has one.
+proof fn diagonal_is_reached(band: Band, row: Int) {
+  require band.start <= row <= band.end
+  claim band.bests(row, row).placed is not none
+  decreases row - band.start
+
+  unfold band.bests(row, row) 1
+  if row > band.start { diagonal_is_reached(band, row - 1) }
+}
+
+proof fn end_is_reached(band: Band, grid: Grid) {
+  require band.start <= band.end, band.is_explored(grid)
+  claim band.bests(band.end, band.end).ending_in(grid.last_move) is not none
+
+  diagonal_is_reached(band, band.end)
+}
+
+// A path that exists comes from one that exists, by a move that's allowed.
+proof fn step_back(band: Band, grid: Grid, row: Int, source: Int, move: Move) {
+  last = grid.previous(band.start, row, source, move)
+  earlier = band.bests(last.row, last.source)
+
+  require band.is_explored(grid), row != band.start or source != band.start
+  require band.bests(row, source).ending_in(move) is not none
+
+  claim band.has(row, source) and band.has(last.row, last.source)
+  claim earlier.ending_in(last.move) is not none
+  claim move is :place or last.move is :place or last.move == move
+
+  unfold band.bests(row, source) 1
+  prove band.has(last.row, last.source) by { unfold band.bests(last.row, last.source) 1 }
+  prove band.cell(last.row, last.source) == grid.cell(band.start, last.row, last.source)
+  prove band.is_trail(band.trail(grid.trails, last.row, last.source), last.row, last.source)
+  cases move
+}
+
+proof fn path_leads_back(band: Band, grid: Grid, row: Int, source: Int, move: Move) {
+  require band.is_explored(grid), band.bests(row, source).ending_in(move) is not none
+  claim grid.leads_back(band.start, row, source, move)
+  decreases max(row + source - 2 * band.start, 0)
+
+  unfold grid.leads_back(band.start, row, source, move) 1
+  if row == band.start and source == band.start { return }
+  last = grid.previous(band.start, row, source, move)
+  step_back(band, grid, row, source, move)
+  path_leads_back(band, grid, last.row, last.source, last.move)
+}
+
+proof fn end_leads_back(band: Band, grid: Grid) {
+  require band.start <= band.end, band.is_explored(grid)
+  claim grid.leads_back(band.start, band.end, band.end, grid.last_move)
+
+  end_is_reached(band, grid)
+  path_leads_back(band, grid, band.end, band.end, grid.last_move)
+}
+
+spec fn Band.is_followed(
+  self,
+  grid: Grid,
+  sources: [Size?],
+  row: Int,
+  source: Int,
+  move: Move,
+) -> Bool {
+  path = grid.path(@start, row, source, move)
+  0 <= @start <= row <= sources.size
+    and (@start == 0 or sources[@start - 1] == @start - 1)
+    and sources[@start..row] == path
+}
+
+// Each row on a path keeps within the limit, and each gap is plain.
+proof fn path_is_allowed(
+  band: Band,
+  grid: Grid,
+  sources: [Size?],
+  row: Int,
+  source: Int,
+  move: Move,
+) {
+  limit = band.puzzle.options.max_offset
+
+  require band.is_explored(grid), band.is_followed(grid, sources, row, source, move)
+  require band.bests(row, source).ending_in(move) is not none
+
+  claim (move is :leave_empty) == (row > 0 and sources[row - 1] is none)
+  claim move is :set_aside or carries_on(sources, source)
+  claim every above in band.start..row {
+    if sources[above] is some(value) {
+      -limit <= value - above <= limit
+        and (above == 0 or sources[above - 1] is not none or carries_on(sources, value))
+    }
+  }
+
+  decreases max(row + source - 2 * band.start, 0)
+
+  if row == band.start and source == band.start {
+    unfold band.bests(row, source) 1
+    return
+  }
+
+  last = grid.previous(band.start, row, source, move)
+  step_back(band, grid, row, source, move)
+  follows_back(band, grid, sources, row, source, move)
+  path_is_allowed(band, grid, sources, last.row, last.source, last.move)
+  cases move
+}
+
+proof fn follows_back(band: Band, grid: Grid, sources: [Size?], row: Int, source: Int, move: Move) {
+  last = grid.previous(band.start, row, source, move)
+
+  require band.is_followed(grid, sources, row, source, move)
+  require band.has(row, source), band.has(last.row, last.source)
+
+  claim band.is_followed(grid, sources, last.row, last.source, last.move)
+  claim if move is :place { sources[row - 1] == source - 1 }
+  claim if move is :leave_empty { sources[row - 1] is none }
+
+  unfold grid.path(band.start, row, source, move) 1
+  cases move
+}
+
+proof fn path_extends(band: Band, grid: Grid, above: [Size?], sources: [Size?]) {
+  limit = band.puzzle.options.max_offset
+
+  require band.is_explored(grid), above.size == band.start, sources.size == band.end
+  require sources == above + grid.path(band.start, band.end, band.end, grid.last_move)
+  require is_settled(above), keeps_within(above, limit), has_plain_gaps(above)
+
+  claim keeps_within(sources, limit) and has_plain_gaps(sources)
+
+  end_is_reached(band, grid)
+  path_is_allowed(band, grid, sources, band.end, band.end, grid.last_move)
+}
