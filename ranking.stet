@@ -1,5 +1,6 @@
 // What it means for a repair to be the best one. Like rules.stet, this is only for claims.
 
+import ./rules { has_plain_gaps, keeps_confirmed, keeps_order, keeps_within }
 import ./scoring { Options }
 
 // A table as the search sees it. The value from `source` scores scores[row][source] in `row`.
@@ -53,4 +54,45 @@ pub spec fn Puzzle.change_worth(self, source: Int, row: Int) -> Worth {
   if row >= @size() { return Worth {} }
   if source == row { return Worth { score: -@options.change_cost } }
   Worth { score: -@options.change_cost - @options.margin, stretches: 1 }
+}
+
+// The value that a row gets. The rows just outside the table count as keeping their own.
+pub spec fn source_at(sources: [Size?], row: Int) -> Int? {
+  if 0 <= row < sources.size { sources[row] } else { row }
+}
+
+// The offset changes wherever a row's value doesn't follow on from the one in the row above.
+pub spec fn Puzzle.entry_worth(self, sources: [Size?], row: Int) -> Worth {
+  value = source_at(sources, row) else return Worth {}
+  if source_at(sources, row - 1) == value - 1 { Worth {} } else { @change_worth(value, row) }
+}
+
+pub spec fn Puzzle.row_worth(self, sources: [Size?], row: Int) -> Worth {
+  @entry_worth(sources, row).plus(@value_worth(source_at(sources, row), row))
+}
+
+// What rows 0..end of a repair are worth.
+pub spec fn Puzzle.worth(self, sources: [Size?], end: Int) -> Worth {
+  opaque
+
+  if end <= 0 { Worth {} } else { @worth(sources, end - 1).plus(@row_worth(sources, end - 1)) }
+}
+
+pub spec fn Puzzle.allows(self, sources: [Size?]) -> Bool {
+  sources.size == @size()
+    and keeps_order(sources, 0, sources.size)
+    and keeps_confirmed(sources, @options.confirmed)
+    and keeps_within(sources, @options.max_offset)
+    and has_plain_gaps(sources)
+}
+
+// No repair that's allowed is worth more over the rows that these sources are for.
+pub spec fn Puzzle.is_best(self, sources: [Size?]) -> Bool {
+  opaque
+
+  every rival: List<Size?> {
+    if @allows(rival) {
+      @worth(rival, sources.size).is_at_most(@worth(sources, sources.size))
+    }
+  }
 }

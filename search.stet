@@ -7,9 +7,9 @@
 // Each stretch is charged the margin as well. So the best path has no slip that gains less than its
 // margins, since the same path without that slip would be better.
 
-part proofs/search, proofs/path
+part proofs/search, proofs/path, proofs/best
 
-import ./ranking { Puzzle, Worth, puzzle_of }
+import ./ranking { Puzzle, Worth, puzzle_of, source_at }
 import ./rules { carries_on, has_plain_gaps, keeps_order, keeps_within }
 import ./scoring { Options, empty_score }
 
@@ -47,6 +47,13 @@ pub fn best_sources(
   options: Options,
   score: pure fn(Size, Size) -> Int,
 ) -> List<Size?> {
+  spec puzzle = puzzle_of(is_confirmed.size, options, score)
+
+  proved require every row, is_fixed in is_confirmed {
+    if is_fixed { options.confirmed.has(row) }
+  }
+
+  claim puzzle.is_best(result)
   claim result.size == is_confirmed.size and keeps_order(result, 0, result.size)
   claim keeps_within(result, options.max_offset) and has_plain_gaps(result)
   claim every row, is_fixed in is_confirmed {
@@ -55,7 +62,9 @@ pub fn best_sources(
 
   // No value can cross a confirmed row, so the rows between two of them are searched by themselves.
   var sources = List<Size?>()
+  proof nothing_is_best(puzzle, sources)
   for end, is_fixed in is_confirmed {
+    invariant puzzle.is_best(sources) and is_edge(puzzle, sources.size - 1)
     invariant every row in 0..end {
       if is_confirmed[row] { row < sources.size and sources[row] == row }
     }
@@ -86,16 +95,22 @@ fn extend_to(
   require sources.size <= end <= row_count
   proved require is_settled(sources)
   proved require keeps_within(sources, options.max_offset) and has_plain_gaps(sources)
-  claim keeps_within(sources, options.max_offset) and has_plain_gaps(sources)
   claim sources.size == end and (old sources).is_prefix_of(sources)
   claim if keeps_order(old sources, 0, old sources.size) { keeps_order(sources, 0, end) }
+  claim keeps_within(sources, options.max_offset) and has_plain_gaps(sources)
+  claim band.stays_best(old sources, sources)
 
   start = sources.size
-  if start == end { return }
+  if start == end {
+    proof empty_band_is_best(band, sources)
+    return
+  }
+
   grid = explore(start, end, row_count, options, score)
   proof end_leads_back(band, grid)
   sources.append(trace_back(start, end, grid))
   proof path_extends(band, grid, old sources, sources)
+  proof path_is_best(band, grid, old sources, sources)
 }
 
 // Searches rows start..end. Here and in the Grid, rows count from start.

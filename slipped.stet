@@ -4,6 +4,7 @@
 pub module
 
 import ./preview { extra_cells, realigned }
+import ./ranking { puzzle_of }
 import ./rules {
   block_score, cell_score, clears_margin, fills_holes, has_plain_gaps, keeps_within, is_faithful,
   is_first_short_row, is_stray_confirmed, keeps_confirmed, keeps_order, lists_extra, lists_missing,
@@ -78,6 +79,10 @@ pub fn repair_column<Cell: Copy>(
   claim if fails :short_row(row) { is_first_short_row(row, rows, column + 1) }
   claim if fails :no_such_row(row) { is_stray_confirmed(row, options.confirmed, rows.size) }
   claim if succeeds { is_faithful(result, rows, only_column(column), options) }
+  claim if succeeds {
+    puzzle_of(rows.size, options, (source, row) => cell_score(rows, column, source, row, score))
+      .is_best(result.sources)
+  }
 
   claim if succeeds {
     every slip in result.slips {
@@ -112,6 +117,11 @@ pub fn repair_block<Cell: Copy>(
   claim if fails :short_row(row) { is_first_short_row(row, rows, block.end) }
   claim if fails :no_such_row(row) { is_stray_confirmed(row, options.confirmed, rows.size) }
   claim if succeeds { is_faithful(result, rows, block, options) }
+  claim if succeeds {
+    puzzle_of(rows.size, options, (source, row) => block_score(rows, block, source, row, score))
+      .is_best(result.sources)
+  }
+
   claim if succeeds {
     every slip in result.slips {
       slip.gain == slip_gain(
@@ -158,6 +168,7 @@ pub fn align(row_count: Size, options: Options, score: pure fn(Size, Size) -> In
   claim if succeeds { keeps_confirmed(result.sources, options.confirmed) }
   claim if succeeds { keeps_within(result.sources, options.max_offset) }
   claim if succeeds { has_plain_gaps(result.sources) }
+  claim if succeeds { puzzle_of(row_count, options, score).is_best(result.sources) }
   claim if succeeds {
     lists_slips(result.slips, result.sources) and clears_margin(result.slips, options)
   }
@@ -168,6 +179,10 @@ pub fn align(row_count: Size, options: Options, score: pure fn(Size, Size) -> In
 
   var is_confirmed = List.filled(row_count, false)
   for row in options.confirmed {
+    invariant every marked, is_fixed in is_confirmed {
+      if is_fixed { options.confirmed.has(marked) }
+    }
+
     if not (0 <= row < row_count) { fail Problem.no_such_row(row) }
     is_confirmed[row] = true
   }

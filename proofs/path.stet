@@ -86,6 +86,15 @@ proof fn step_back(band: Band, grid: Grid, row: Int, source: Int, move: Move) {
   claim band.has(row, source) and band.has(last.row, last.source)
   claim earlier.ending_in(last.move) is not none
   claim move is :place or last.move is :place or last.move == move
+  claim band.bests(row, source).ending_in(move)
+    == added(
+      earlier.between(last.move, move, band.puzzle.change_worth(last.source, last.row)),
+      match move {
+        :place => band.puzzle.value_worth(last.source, last.row)
+        :leave_empty => band.puzzle.value_worth(none, last.row)
+        :set_aside => Worth {}
+      },
+    )
 
   unfold band.bests(row, source) 1
   prove band.has(last.row, last.source) by { unfold band.bests(last.row, last.source) 1 }
@@ -190,4 +199,43 @@ proof fn path_extends(band: Band, grid: Grid, above: [Size?], sources: [Size?]) 
 
   end_is_reached(band, grid)
   path_is_allowed(band, grid, sources, band.end, band.end, grid.last_move)
+}
+
+// The repair that a path stands for is worth what the search says.
+proof fn path_is_worth(
+  band: Band,
+  grid: Grid,
+  sources: [Size?],
+  row: Int,
+  source: Int,
+  move: Move,
+) {
+  puzzle = band.puzzle
+  above = source_at(sources, row - 1)
+
+  require band.is_explored(grid), band.is_followed(grid, sources, row, source, move)
+  require band.bests(row, source).ending_in(move) is not none
+
+  claim match move {
+    :place => above == source - 1
+    :leave_empty => above is none
+    :set_aside => above is some(value) and value < source - 1
+  }
+
+  claim added(band.bests(row, source).ending_in(move), puzzle.worth(sources, band.start))
+    == puzzle.worth(sources, row)
+
+  decreases max(row + source - 2 * band.start, 0)
+
+  if row == band.start and source == band.start {
+    unfold band.bests(row, source) 1
+    return
+  }
+
+  last = grid.previous(band.start, row, source, move)
+  step_back(band, grid, row, source, move)
+  follows_back(band, grid, sources, row, source, move)
+  path_is_worth(band, grid, sources, last.row, last.source, last.move)
+  unfold puzzle.worth(sources, row) 1
+  cases move, last.move
 }
