@@ -116,6 +116,16 @@ spec fn is_apart(upper: Stretch, lower: Stretch) -> Bool {
   upper.end < lower.start or (upper.end == lower.start and upper.offset != lower.offset)
 }
 
+// How many of rows start..end get a value that doesn't follow on from the one above it there.
+pub spec fn stretch_count(sources: [Size?], start: Int, end: Int) -> Int {
+  claim result >= 0
+
+  row = end - 1
+  if not (0 <= start <= row < sources.size) { return 0 }
+  is_first = sources[row] is some(value) and (row == start or sources[row - 1] != value - 1)
+  stretch_count(sources, start, row) + if is_first { 1 } else { 0 }
+}
+
 // What a row gains from its new value. Emptying a row loses a good score, and doesn't mend a bad
 // one.
 pub spec fn row_gain(sources: [Size?], row: Int, score: pure fn(Size, Size) -> Int) -> Int {

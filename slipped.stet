@@ -4,11 +4,12 @@
 pub module
 
 import ./preview { extra_cells, realigned }
+import ./proofs/margin { best_clears_margin, gain_of, row_gain_of }
 import ./ranking { puzzle_of }
 import ./rules {
   block_score, cell_score, clears_margin, fills_holes, has_plain_gaps, keeps_within, is_faithful,
   is_first_short_row, is_stray_confirmed, keeps_confirmed, keeps_order, lists_extra, lists_missing,
-  lists_slips, only_column, slip_gain,
+  lists_slips, only_column, row_gain, slip_gain,
 }
 import ./scoring
 import ./search
@@ -191,9 +192,20 @@ pub fn align(row_count: Size, options: Options, score: pure fn(Size, Size) -> In
   missing = empty_rows(sources)
   extra = unplaced_values(sources)
   found = find_slips(sources, options, score)
-  for slip in found {
-    // The search sees to this. The gains are worked out apart from it, so this checks its answer.
-    if not slip.clears(options.margin) { panic("the search proposed a slip below the margin") }
+  proof {
+    puzzle = puzzle_of(row_count, options, score)
+    prove every slip in found {
+      range_list(slip.start, slip.end).sum(row => row_gain(sources, row, score))
+        == gain_of(puzzle, sources, slip.start, slip.end)
+    } by {
+      sum_same(
+        range_list(slip.start, slip.end),
+        row => row_gain(sources, row, score),
+        row => row_gain_of(puzzle, sources, row),
+      )
+    }
+
+    best_clears_margin(puzzle, sources, found)
   }
 
   Alignment { slips: found, sources, missing, extra }

@@ -1,6 +1,6 @@
 // Describes a realignment as the slips that it undoes, and what each is worth.
 
-import ./rules { is_slip, lists_slips, lists_stretches, row_gain, slip_gain }
+import ./rules { is_slip, lists_slips, lists_stretches, row_gain, slip_gain, stretch_count }
 import ./scoring { Options, empty_score }
 
 // Rows start..end, whose values have all slipped by the same amount. The value for each row is now
@@ -18,10 +18,6 @@ pub data Slip {
   gain: i128,
 }
 
-internal fn Slip.clears(self, margin: Int) -> Bool {
-  not @stretches.is_empty() and @gain >= i128(margin) * @stretches.size
-}
-
 // Returns the slips from the top down.
 pub fn find_slips(
   sources: [Size?],
@@ -29,6 +25,10 @@ pub fn find_slips(
   score: pure fn(Size, Size) -> Int,
 ) -> List<Slip> {
   claim lists_slips(result, sources)
+  claim every slip in result {
+    slip.stretches.size == stretch_count(sources, slip.start, slip.end)
+  }
+
   claim every slip in result { slip.gain == slip_gain(slip, sources, options, score) }
 
   var slips = List<Slip>(), start: Size = 0
@@ -65,6 +65,7 @@ fn describe_slip(
   require start <= end <= sources.size
   claim result.start == start and result.end == end
   claim lists_stretches(result.stretches, sources, start, end)
+  claim result.stretches.size == stretch_count(sources, start, end)
   claim result.gain == slip_gain(result, sources, options, score)
 
   stretches = find_stretches(sources, start, end)
@@ -78,9 +79,16 @@ fn describe_slip(
 fn find_stretches(sources: [Size?], start: Size, end: Size) -> List<Stretch> {
   require start <= end <= sources.size
   claim lists_stretches(result, sources, start, end)
+  claim result.size == stretch_count(sources, start, end)
 
   var stretches = List<Stretch>()
   for row in start..end {
+    invariant stretches.size == stretch_count(sources, start, row)
+    invariant lists_stretches(stretches, sources, start, row)
+    invariant if row > start and sources[row - 1] is not none {
+      stretches.last() is some(last) and last.end == row
+    }
+
     source = sources[row] else continue
     offset = source - row
     if edit stretches.last() is some(last) and last.end == row and last.offset == offset {

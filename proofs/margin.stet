@@ -1,0 +1,166 @@
+// The best repair has no slip that gains less than its margins, since the same repair without that
+// slip would be better.
+
+import ../ranking { Puzzle, source_at }
+import ../rules {
+  carries_on, clears_margin, has_plain_gaps, keeps_order, lists_slips, stretch_count,
+}
+import ../slips { Slip }
+
+pub spec fn row_gain_of(puzzle: Puzzle, sources: [Size?], row: Int) -> Int {
+  puzzle.value_worth(source_at(sources, row), row).score - puzzle.fit(row, row)
+}
+
+pub spec fn gain_of(puzzle: Puzzle, sources: [Size?], start: Int, end: Int) -> Int {
+  range_list(start, end).sum(row => row_gain_of(puzzle, sources, row))
+}
+
+// The gain of the slip in rows start..end, after its charges.
+pub spec fn net_gain(puzzle: Puzzle, sources: [Size?], start: Int, end: Int) -> Int {
+  changes = stretch_count(sources, start, end) + if end < puzzle.size() { 1 } else { 0 }
+  gain_of(puzzle, sources, start, end) - changes * puzzle.options.change_cost
+}
+
+// None of rows start..end keeps its value, and the rows on either side do.
+pub spec fn is_whole_slip(sources: [Size?], start: Int, end: Int) -> Bool {
+  0 <= start < end <= sources.size
+    and source_at(sources, start - 1) == start - 1
+    and source_at(sources, end) == end
+    and every row in start..end { sources[row] != row }
+}
+
+// `undone` is the same repair, except that rows start..end keep their values.
+pub spec fn is_undone(undone: [Size?], sources: [Size?], start: Int, end: Int) -> Bool {
+  undone.size == sources.size and every row in 0..sources.size {
+    if start <= row < end { undone[row] == row } else { undone[row] == sources[row] }
+  }
+}
+
+// What one slip adds to the worth of the rows above `row`.
+proof fn slip_adds_above(
+  puzzle: Puzzle,
+  sources: [Size?],
+  undone: [Size?],
+  start: Int,
+  end: Int,
+  row: Int,
+) {
+  done = max(start, min(row, end))
+  count = stretch_count(sources, start, done)
+
+  require sources.size == puzzle.size(), 0 <= row <= sources.size
+  require is_whole_slip(sources, start, end), is_undone(undone, sources, start, end)
+
+  claim puzzle.worth(sources, row).stretches == puzzle.worth(undone, row).stretches + count
+  claim puzzle.worth(sources, row).score
+    == puzzle.worth(undone, row).score
+      + gain_of(puzzle, sources, start, done)
+      - count * (puzzle.options.change_cost + puzzle.options.margin)
+      - if row > end { puzzle.options.change_cost } else { 0 }
+
+  decreases row
+
+  unfold puzzle.worth(sources, row) 1
+  unfold puzzle.worth(undone, row) 1
+  if row > 0 {
+    slip_adds_above(puzzle, sources, undone, start, end, row - 1)
+  }
+
+  cases row <= start, row <= end, row == end + 1
+}
+
+pub proof fn slip_adds(puzzle: Puzzle, sources: [Size?], undone: [Size?], start: Int, end: Int) {
+  count = stretch_count(sources, start, end)
+  with_slip = puzzle.worth(sources, sources.size)
+  without = puzzle.worth(undone, sources.size)
+
+  require sources.size == puzzle.size()
+  require is_whole_slip(sources, start, end), is_undone(undone, sources, start, end)
+
+  claim with_slip.stretches == without.stretches + count
+  claim with_slip.score
+    == without.score + net_gain(puzzle, sources, start, end) - count * puzzle.options.margin
+
+  slip_adds_above(puzzle, sources, undone, start, end, sources.size)
+}
+
+proof fn undoing_is_allowed(
+  puzzle: Puzzle,
+  sources: [Size?],
+  undone: [Size?],
+  start: Int,
+  end: Int,
+) {
+  require puzzle.allows(sources)
+  require is_whole_slip(sources, start, end), is_undone(undone, sources, start, end)
+  claim puzzle.allows(undone)
+
+  prove every row in 0..sources.size {
+    if sources[row] is some(value) {
+      (row < start) == (value < start) and (row < end) == (value < end)
+    }
+  }
+
+  prove keeps_order(undone, 0, undone.size)
+  prove every value in 1..sources.size + 1 {
+    if carries_on(sources, value) { carries_on(undone, value) }
+  } by {
+    if start < value <= end { prove undone[value - 1] == value - 1 }
+  }
+
+  prove has_plain_gaps(undone)
+}
+
+proof fn empty_without_stretches(sources: [Size?], start: Int, end: Int) {
+  require 0 <= start <= end <= sources.size, stretch_count(sources, start, end) == 0
+  claim every row in start..end { sources[row] is none }
+  decreases end - start
+
+  if start < end { empty_without_stretches(sources, start, end - 1) }
+}
+
+// A slip that only emptied rows would throw their values out.
+proof fn slip_has_stretch(puzzle: Puzzle, sources: [Size?], start: Int, end: Int) {
+  require puzzle.allows(sources), is_whole_slip(sources, start, end)
+  claim stretch_count(sources, start, end) >= 1
+
+  if stretch_count(sources, start, end) == 0 {
+    empty_without_stretches(sources, start, end)
+    prove sources[end - 1] is none
+    prove carries_on(sources, end)
+  }
+}
+
+proof fn slip_clears_margin(puzzle: Puzzle, sources: [Size?], start: Int, end: Int) {
+  count = stretch_count(sources, start, end)
+
+  require sources.size <= Size.max_items()
+  require puzzle.allows(sources), puzzle.is_best(sources), is_whole_slip(sources, start, end)
+
+  claim count >= 1 and net_gain(puzzle, sources, start, end) >= count * puzzle.options.margin
+
+  undone = range_list(0, sources.size)
+    .map(row => if start <= row < end { Size(row) } else { sources[row] })
+  undoing_is_allowed(puzzle, sources, undone, start, end)
+  unfold puzzle.is_best(sources) 1
+  slip_adds(puzzle, sources, undone, start, end)
+  slip_has_stretch(puzzle, sources, start, end)
+}
+
+pub proof fn best_clears_margin(puzzle: Puzzle, sources: [Size?], slips: [Slip]) {
+  require sources.size <= Size.max_items()
+  require puzzle.allows(sources), puzzle.is_best(sources), lists_slips(slips, sources)
+  require every slip in slips {
+    slip.stretches.size == stretch_count(sources, slip.start, slip.end)
+      and slip.gain == net_gain(puzzle, sources, slip.start, slip.end)
+  }
+
+  claim clears_margin(slips, puzzle.options)
+
+  prove every slip in slips { is_whole_slip(sources, slip.start, slip.end) }
+  prove every slip in slips {
+    slip.stretches.size >= 1 and slip.gain >= slip.stretches.size * puzzle.options.margin
+  } by {
+    slip_clears_margin(puzzle, sources, slip.start, slip.end)
+  }
+}
