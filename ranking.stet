@@ -2,6 +2,7 @@
 
 import ./rules { has_plain_gaps, keeps_confirmed, keeps_order, keeps_within }
 import ./scoring { Options }
+import ./slips { Slip }
 
 // A table as the search sees it. The value from `source` scores scores[row][source] in `row`.
 pub spec data Puzzle { scores: List<List<Int>>, options: Options }
@@ -93,6 +94,40 @@ pub spec fn Puzzle.is_best(self, sources: [Size?]) -> Bool {
   every rival: List<Size?> {
     if @allows(rival) {
       @worth(rival, sources.size).is_at_most(@worth(sources, sources.size))
+    }
+  }
+}
+
+// Giving rows start..end the values from row + offset would gain the margin. Values don't leave
+// those rows, so the gap at one end is left empty. This doesn't use Worth, so it also checks that.
+pub spec fn Puzzle.is_clear_slip(self, start: Int, end: Int, offset: Int) -> Bool {
+  distance = max(offset, -offset)
+  gain = range_list(start, end).sum(row => @shift_gain(start, end, offset, row))
+  changes = if end == @size() { 1 } else { 2 }
+
+  0 <= start < end <= @size()
+    and 0 < distance <= @options.max_offset
+    and distance < end - start
+    and (every row in @options.confirmed { not (start <= row < end) })
+    and gain - changes * @options.change_cost >= @options.margin
+}
+
+pub spec fn Puzzle.shift_gain(self, start: Int, end: Int, offset: Int, row: Int) -> Int {
+  now = @fit(row, row)
+  if start <= row + offset < end { @fit(row + offset, row) - now } else { -max(now, 0) }
+}
+
+// Each clear slip overlaps or touches one that's proposed, which may be a better way to mend it.
+pub spec fn Puzzle.finds_clear_slips(self, slips: [Slip]) -> Bool {
+  opaque
+
+  every start in 0..@size() {
+    every end in 0..@size() + 1 {
+      every offset in -@size()..@size() {
+        if @is_clear_slip(start, end, offset) {
+          any slip in slips { slip.start <= end and start <= slip.end }
+        }
+      }
     }
   }
 }

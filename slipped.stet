@@ -4,6 +4,7 @@
 pub module
 
 import ./preview { extra_cells, realigned }
+import ./proofs/clear_slip { best_finds_clear_slips }
 import ./proofs/margin { best_clears_margin, gain_of, row_gain_of }
 import ./ranking { puzzle_of }
 import ./rules {
@@ -74,6 +75,9 @@ pub fn repair_column<Cell: Copy>(
   options: Options,
   score: pure fn(Cell, [Cell]) -> Int,
 ) -> Repair<Cell> fails Problem {
+  spec puzzle =
+    puzzle_of(rows.size, options, (source, row) => cell_score(rows, column, source, row, score))
+
   claim succeeds
     == (rows.all(row => column < row.size) and options.confirmed.all(row => 0 <= row < rows.size))
   claim never fails :empty_block
@@ -81,8 +85,7 @@ pub fn repair_column<Cell: Copy>(
   claim if fails :no_such_row(row) { is_stray_confirmed(row, options.confirmed, rows.size) }
   claim if succeeds { is_faithful(result, rows, only_column(column), options) }
   claim if succeeds {
-    puzzle_of(rows.size, options, (source, row) => cell_score(rows, column, source, row, score))
-      .is_best(result.sources)
+    puzzle.is_best(result.sources) and puzzle.finds_clear_slips(result.slips)
   }
 
   claim if succeeds {
@@ -110,6 +113,9 @@ pub fn repair_block<Cell: Copy>(
   options: Options,
   score: pure fn([Cell], [Cell]) -> Int,
 ) -> Repair<Cell> fails Problem {
+  spec puzzle =
+    puzzle_of(rows.size, options, (source, row) => block_score(rows, block, source, row, score))
+
   claim succeeds
     == (block.start < block.end
       and rows.all(row => block.end <= row.size)
@@ -119,8 +125,7 @@ pub fn repair_block<Cell: Copy>(
   claim if fails :no_such_row(row) { is_stray_confirmed(row, options.confirmed, rows.size) }
   claim if succeeds { is_faithful(result, rows, block, options) }
   claim if succeeds {
-    puzzle_of(rows.size, options, (source, row) => block_score(rows, block, source, row, score))
-      .is_best(result.sources)
+    puzzle.is_best(result.sources) and puzzle.finds_clear_slips(result.slips)
   }
 
   claim if succeeds {
@@ -157,6 +162,8 @@ pub fn repair_block<Cell: Copy>(
 // empty cell.
 pub fn align(row_count: Size, options: Options, score: pure fn(Size, Size) -> Int) -> Alignment
     fails Problem {
+  spec puzzle = puzzle_of(row_count, options, score)
+
   claim fails == options.confirmed.any(row => row < 0 or row >= row_count)
   claim never fails :empty_block, not fails :short_row(_)
   claim if fails :no_such_row(row) { is_stray_confirmed(row, options.confirmed, row_count) }
@@ -169,7 +176,10 @@ pub fn align(row_count: Size, options: Options, score: pure fn(Size, Size) -> In
   claim if succeeds { keeps_confirmed(result.sources, options.confirmed) }
   claim if succeeds { keeps_within(result.sources, options.max_offset) }
   claim if succeeds { has_plain_gaps(result.sources) }
-  claim if succeeds { puzzle_of(row_count, options, score).is_best(result.sources) }
+  claim if succeeds {
+    puzzle.is_best(result.sources) and puzzle.finds_clear_slips(result.slips)
+  }
+
   claim if succeeds {
     lists_slips(result.slips, result.sources) and clears_margin(result.slips, options)
   }
@@ -193,7 +203,6 @@ pub fn align(row_count: Size, options: Options, score: pure fn(Size, Size) -> In
   extra = unplaced_values(sources)
   found = find_slips(sources, options, score)
   proof {
-    puzzle = puzzle_of(row_count, options, score)
     prove every slip in found {
       range_list(slip.start, slip.end).sum(row => row_gain(sources, row, score))
         == gain_of(puzzle, sources, slip.start, slip.end)
@@ -206,6 +215,7 @@ pub fn align(row_count: Size, options: Options, score: pure fn(Size, Size) -> In
     }
 
     best_clears_margin(puzzle, sources, found)
+    best_finds_clear_slips(puzzle, sources, found)
   }
 
   Alignment { slips: found, sources, missing, extra }
