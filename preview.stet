@@ -13,7 +13,9 @@ pub fn realigned<Cell: Copy>(
   block: Block,
   sources: [Size?],
 ) -> List<List<Cell?>> {
-  require sources.size == rows.size
+  require sources.size == rows.size and rows.all(row => block.end <= row.size)
+  require sources.all(source => (source else 0) < rows.size)
+  claim never panics
   claim shows_table(result, rows, block, sources)
 
   List.filled_by(rows.size, row => realigned_row(rows, block, row, sources[row]))
@@ -25,6 +27,8 @@ fn realigned_row<Cell: Copy>(
   row: Size,
   source: Size?,
 ) -> List<Cell?> {
+  require row < rows.size and (source else row) < rows.size
+  require block.end <= rows[source else row].size
   claim result.size == rows[row].size
   claim every column, shown in result { shows_cell(shown, rows, block, row, column, source) }
 
@@ -47,6 +51,9 @@ pub fn extra_cells<Cell: Copy>(
   block: Block,
   extra: [Size],
 ) -> List<Extra<Cell>> {
+  require block.start <= block.end
+    and extra.all(row => row < rows.size and block.end <= rows[row].size)
+  claim never panics
   claim result.map(value => value.row) == extra and shows_extra(result, rows, block)
 
   extra.map(row => Extra { row, cells: copy rows[row][block.start..block.end] })

@@ -1,10 +1,16 @@
 // A claim about a function that takes a score is only proved for the scores that it's given. These
 // look their answers up in a table that could hold anything, so they stand for any score.
 
+import ./search { trail_count }
 import ./slipped { Alignment, Block, Options, Repair, align, repair_block, repair_column }
 
-pub fn align_by_any_score(row_count: Size, options: Options, scores: [List<Int>]) -> Alignment {
-  align(row_count, options, (source, row) => scores[row][source])
+// The table has just the rows that exist, so this also shows that no other row is asked about.
+pub fn align_by_any_score(options: Options, scores: [List<Int>]) -> Alignment {
+  require scores.all(row => row.size == scores.size)
+  claim never panics except [trail_count]
+  claim terminates
+
+  align(scores.size, options, (source, row) => scores[row][source])
 }
 
 pub fn repair_column_by_any_score(
@@ -13,6 +19,9 @@ pub fn repair_column_by_any_score(
   options: Options,
   scores: Map<(Text, List<Text>), Int>,
 ) -> Repair<Text> {
+  claim never panics except [trail_count]
+  claim terminates
+
   repair_column(rows, column, options, (value, row) => scores.get((value, copy row)) else 0)
 }
 
@@ -22,6 +31,9 @@ pub fn repair_block_by_any_score(
   options: Options,
   scores: Map<(List<Text>, List<Text>), Int>,
 ) -> Repair<Text> {
+  claim never panics except [trail_count]
+  claim terminates
+
   repair_block(rows, block, options, (cells, row) => scores.get((copy cells, copy row)) else 0)
 }
 
@@ -32,6 +44,9 @@ pub fn repair_int_column_by_any_score(
   options: Options,
   scores: Map<(Int, List<Int>), Int>,
 ) -> Repair<Int> {
+  claim never panics except [trail_count]
+  claim terminates
+
   repair_column(rows, column, options, (value, row) => scores.get((value, copy row)) else 0)
 }
 
@@ -41,10 +56,18 @@ pub fn repair_int_block_by_any_score(
   options: Options,
   scores: Map<(List<Int>, List<Int>), Int>,
 ) -> Repair<Int> {
+  claim never panics except [trail_count]
+  claim terminates
+
   repair_block(rows, block, options, (cells, row) => scores.get((copy cells, copy row)) else 0)
 }
 
-pub fn fill_ints(repair: Repair<Int>, blank: Int) -> List<List<Int>> { repair.filled_with(blank) }
+pub fn fill_ints(repair: Repair<Int>, blank: Int) -> List<List<Int>> {
+  claim never panics
+  claim terminates
+
+  repair.filled_with(blank)
+}
 
 // The table that a user saves has the suspect column in its new order, and nothing else is changed.
 pub fn saved_table(
@@ -54,6 +77,10 @@ pub fn saved_table(
   scores: Map<(Text, List<Text>), Int>,
   blank: Text,
 ) -> (List<List<Text>>, List<Size?>) {
+  claim never panics except [trail_count]
+  claim terminates
+  claim succeeds
+    == (rows.all(row => column < row.size) and options.confirmed.all(row => 0 <= row < rows.size))
   claim if succeeds {
     (saved, sources) = result
     saved.size == rows.size and sources.size == rows.size and every row, cells in saved {

@@ -7,7 +7,7 @@
 // Each stretch is charged the margin as well. So the best path has no slip that gains less than its
 // margins, since the same path without that slip would be better.
 
-part proofs/search, proofs/path, proofs/best
+part proofs/search, proofs/path, proofs/best, proofs/overflow
 
 import ./ranking { Puzzle, Worth, puzzle_of, source_at }
 import ./rules { carries_on, has_plain_gaps, keeps_order, keeps_within }
@@ -48,12 +48,11 @@ pub fn best_sources(
   score: pure fn(Size, Size) -> Int,
 ) -> List<Size?> {
   spec puzzle = puzzle_of(is_confirmed.size, options, score)
-
-  proved require every row, is_fixed in is_confirmed {
+  spec are_listed = every row, is_fixed in is_confirmed {
     if is_fixed { options.confirmed.has(row) }
   }
 
-  claim puzzle.is_best(result)
+  claim if are_listed { puzzle.is_best(result) }
   claim result.size == is_confirmed.size and keeps_order(result, 0, result.size)
   claim keeps_within(result, options.max_offset) and has_plain_gaps(result)
   claim every row, is_fixed in is_confirmed {
@@ -64,7 +63,10 @@ pub fn best_sources(
   var sources = List<Size?>()
   proof nothing_is_best(puzzle, sources)
   for end, is_fixed in is_confirmed {
-    invariant puzzle.is_best(sources) and is_edge(puzzle, sources.size - 1)
+    invariant if are_listed {
+      puzzle.is_best(sources) and is_edge(puzzle, sources.size - 1)
+    }
+
     invariant every row in 0..end {
       if is_confirmed[row] { row < sources.size and sources[row] == row }
     }
@@ -93,11 +95,13 @@ fn extend_to(
   spec band = Band { puzzle: puzzle_of(row_count, options, score), start: old sources.size, end }
 
   require sources.size <= end <= row_count
-  proved require is_settled(sources)
-  proved require keeps_within(sources, options.max_offset) and has_plain_gaps(sources)
+  require sources.is_empty() or sources[sources.size - 1] == sources.size - 1
   claim sources.size == end and (old sources).is_prefix_of(sources)
   claim if keeps_order(old sources, 0, old sources.size) { keeps_order(sources, 0, end) }
-  claim keeps_within(sources, options.max_offset) and has_plain_gaps(sources)
+  claim if keeps_within(old sources, options.max_offset) and has_plain_gaps(old sources) {
+    keeps_within(sources, options.max_offset) and has_plain_gaps(sources)
+  }
+
   claim band.stays_best(old sources, sources)
 
   start = sources.size
@@ -126,10 +130,12 @@ fn explore(
   require start < end <= row_count
   claim band.is_explored(result)
 
+  prove has_int_scores(band.puzzle)
+
   size = end - start
   reach = min(options.max_offset, size)
   width = 2 * reach + 1
-  var trails = List.filled((size + 1) * width, Trail {})
+  var trails = List.filled(trail_count(size, width), Trail {})
 
   change_back = Charge { cost: options.change_cost }
   new_stretch = Charge { cost: i128(options.change_cost) + options.margin, stretches: 1 }
@@ -146,6 +152,7 @@ fn explore(
     invariant band.has_trails(trails, start + row, start)
 
     own_score = score(start + row, start + row)
+    proof row_is_begun(band, below, start + row)
     for offset in max(-reach, -row)..min(reach, size - row) + 1 {
       spec source = start + row + offset
 
@@ -160,7 +167,11 @@ fn explore(
 
       at = offset + reach
       paths = here[at]
+      prove paths.bests() == band.bests(start + row, source)
+      prove paths.is_small() by { paths_are_small(band, paths, start + row, source) }
+      proof moves_from(band, start + row, source)
       spec old_trails = trails
+      spec old_below = below
       edit trail = trails[row * width + at]
 
       if row + offset < size {
@@ -168,6 +179,7 @@ fn explore(
         trail.before_place = before.last_move
         fit = if offset == 0 { own_score } else { score(start + row + offset, start + row) }
         below[at].placed = before.merit.map(merit => merit.with_row(fit, offset != 0))
+        prove worth_of(below[at].placed) == band.bests(start + row + 1, source + 1).placed
       }
 
       if offset > -reach {
@@ -175,6 +187,7 @@ fn explore(
         trail.before_leave_empty = before.last_move
         fit = empty_score(own_score)
         below[at - 1].left_empty = before.merit.map(merit => merit.with_row(fit, true))
+        prove worth_of(below[at - 1].left_empty) == band.bests(start + row + 1, source).left_empty
       }
 
       if offset < reach {
@@ -183,9 +196,11 @@ fn explore(
         here[at + 1].set_aside = before.merit
       }
 
+      proof arrivals_are_added(band, old_below, below, start + row, source)
       proof trail_is_added(band, old_trails, trails, start + row, source)
     }
 
+    proof row_is_finished(band, below, start + row)
     swap(edit here, edit below)
     below.fill(Paths {})
   }
@@ -200,6 +215,7 @@ fn explore(
     invariant band.has_trails(trails, end, source)
 
     spec old_trails = trails
+    prove here[at].is_small() by { paths_are_small(band, here[at], end, source) }
     before = here[at].best_to_set_aside()
     trails[size * width + at].before_set_aside = before.last_move
     here[at + 1].set_aside = before.merit
@@ -207,14 +223,19 @@ fn explore(
   }
 
   // A slip that runs to the end of the table never changes back, so its last gap is free.
+  prove here[reach].is_small() by { paths_are_small(band, here[reach], end, end) }
   last_gap = if end < row_count { change_back } else { Charge {} }
   Grid { reach, trails, last_move: here[reach].best_after(last_gap).last_move }
 }
 
+// This only overflows for a grid that's far too large for any machine's memory.
+pub fn trail_count(size: Size, width: Int) -> Int { (size + 1) * width }
+
 fn trace_back(start: Size, end: Size, grid: Grid) -> List<Size?> {
+  spec leads_back = grid.leads_back(start, end, end, grid.last_move)
+
   require start <= end
-  proved require grid.leads_back(start, end, end, grid.last_move)
-  claim result == grid.path(start, end, end, grid.last_move)
+  claim if leads_back { result == grid.path(start, end, end, grid.last_move) }
   claim result.size == end - start and keeps_order(result, start, end)
 
   size = end - start
@@ -222,9 +243,12 @@ fn trace_back(start: Size, end: Size, grid: Grid) -> List<Size?> {
   var row: Size = size, source: Size = size, move = grid.last_move
   while row > 0 or source > 0 {
     invariant row <= size and sources.size == size
-    invariant grid.leads_back(start, start + row, start + source, move)
-    invariant grid.path(start, end, end, grid.last_move)
-      == grid.path(start, start + row, start + source, move) + sources[row..]
+    invariant if leads_back {
+      grid.leads_back(start, start + row, start + source, move)
+        and grid.path(start, end, end, grid.last_move)
+          == grid.path(start, start + row, start + source, move) + sources[row..]
+    }
+
     invariant every above in 0..row { sources[above] is none }
     invariant keeps_order(sources, start + source, end)
     decreases row + source
@@ -261,6 +285,10 @@ fn Grid.trail(self, row: Size, source: Size) -> Trail {
 
 // The best path of all, once those that end in a gap have paid for changing their offset.
 fn Paths.best_after(self, charge: Charge) -> Candidate {
+  claim if @is_small() and 0 <= charge.cost <= 1 << 64 and 0 <= charge.stretches <= 1 {
+    has_room(result.merit)
+  }
+
   claim result.is_best(self, :place, charge.worth())
 
   gap = better(
@@ -275,12 +303,14 @@ fn Paths.best_after(self, charge: Charge) -> Candidate {
 }
 
 fn Paths.best_to_leave_empty(self) -> Candidate {
+  claim if @is_small() { has_room(result.merit) }
   claim result.is_best(self, :leave_empty, Worth {})
 
   better(@without_gap(), Candidate { merit: @left_empty, last_move: :leave_empty })
 }
 
 fn Paths.best_to_set_aside(self) -> Candidate {
+  claim if @is_small() { has_room(result.merit) }
   claim result.is_best(self, :set_aside, Worth {})
 
   better(@without_gap(), Candidate { merit: @set_aside, last_move: :set_aside })
@@ -295,7 +325,7 @@ fn better(first: Candidate, second: Candidate) -> Candidate {
 }
 
 fn Merit.beats(self, other: Merit) -> Bool {
-  (@score, @stretches, -@disturbed_rows) > (other.score, other.stretches, -other.disturbed_rows)
+  (@score, @stretches, other.disturbed_rows) > (other.score, other.stretches, @disturbed_rows)
 }
 
 fn Merit.with_row(self, fit: Int, is_disturbed: Bool) -> Merit {

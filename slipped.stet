@@ -144,6 +144,7 @@ pub fn repair_block<Cell: Copy>(
   // Padding a short row would make up a value, which could then be moved into another row.
   if rows.find_where(row => row.size < block.end) is some(row) { fail Problem.short_row(row) }
 
+  prove every row in rows { block.end <= row.size }
   found = align(rows.size, options, (source, row) => {
     score(rows[source][block.start..block.end], rows[row])
   })
@@ -222,6 +223,7 @@ pub fn align(row_count: Size, options: Options, score: pure fn(Size, Size) -> In
 }
 
 fn empty_rows(sources: [Size?]) -> List<Size> {
+  claim never panics
   claim lists_missing(result, sources)
 
   var rows = List<Size>()
@@ -233,6 +235,8 @@ fn empty_rows(sources: [Size?]) -> List<Size> {
 }
 
 fn unplaced_values(sources: [Size?]) -> List<Size> {
+  require sources.all(source => (source else 0) < sources.size)
+  claim never panics
   claim lists_extra(result, sources)
 
   var is_placed = List.filled(sources.size, false)

@@ -78,6 +78,7 @@ fn describe_slip(
 
 fn find_stretches(sources: [Size?], start: Size, end: Size) -> List<Stretch> {
   require start <= end <= sources.size
+  claim never panics
   claim lists_stretches(result, sources, start, end)
   claim result.size == stretch_count(sources, start, end)
 

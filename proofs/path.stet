@@ -193,9 +193,11 @@ proof fn path_extends(band: Band, grid: Grid, above: [Size?], sources: [Size?]) 
 
   require band.is_explored(grid), above.size == band.start, sources.size == band.end
   require sources == above + grid.path(band.start, band.end, band.end, grid.last_move)
-  require is_settled(above), keeps_within(above, limit), has_plain_gaps(above)
+  require is_settled(above)
 
-  claim keeps_within(sources, limit) and has_plain_gaps(sources)
+  claim if keeps_within(above, limit) and has_plain_gaps(above) {
+    keeps_within(sources, limit) and has_plain_gaps(sources)
+  }
 
   end_is_reached(band, grid)
   path_is_allowed(band, grid, sources, band.end, band.end, grid.last_move)

@@ -148,6 +148,8 @@ spec fn Band.has_arrivals(self, paths: [Paths], row: Int) -> Bool {
 
 // The paths to a row are known as far as they come from positions above it before next_source.
 spec fn Band.has_arrivals_before(self, paths: [Paths], row: Int, next_source: Int) -> Bool {
+  opaque
+
   every at, found in paths {
     source = row + at - @reach()
     bests = @bests(row, source)
@@ -158,6 +160,77 @@ spec fn Band.has_arrivals_before(self, paths: [Paths], row: Int, next_source: In
             == (if source < next_source { bests.left_empty } else { none })
       }
   }
+}
+
+// The recurrence, as it's seen from the position that a move is made from.
+proof fn moves_from(band: Band, row: Int, source: Int) {
+  bests = band.bests(row, source)
+  puzzle = band.puzzle
+
+  require band.has(row, source)
+
+  claim if band.has(row + 1, source + 1) {
+    band.bests(row + 1, source + 1).placed == added(
+      bests.best_before(:place, puzzle.change_worth(source, row)),
+      puzzle.value_worth(source, row),
+    )
+  }
+
+  claim if band.has(row + 1, source) {
+    band.bests(row + 1, source).left_empty
+      == added(bests.best_before(:leave_empty, Worth {}), puzzle.value_worth(none, row))
+  }
+
+  claim if band.has(row, source + 1) {
+    band.bests(row, source + 1).set_aside == bests.best_before(:set_aside, Worth {})
+  }
+}
+
+proof fn row_is_begun(band: Band, below: [Paths], row: Int) {
+  first = max(band.start, row - band.reach())
+
+  require band.start <= row < band.end, every paths in below { paths == Paths {} }
+
+  claim band.has_arrivals_before(below, row + 1, first)
+  claim band.bests(row, first).set_aside is none
+
+  unfold band.has_arrivals_before(below, row + 1, first) 1
+}
+
+proof fn arrivals_are_added(band: Band, before: [Paths], after: [Paths], row: Int, source: Int) {
+  at = source - row + band.reach()
+
+  require band.has(row, source), row < band.end, band.has_arrivals_before(before, row + 1, source)
+  require after.size == before.size == 2 * band.reach() + 1
+  require every i in 0..after.size {
+    after[i].set_aside == before[i].set_aside
+      and (i == at or after[i].placed == before[i].placed)
+      and (i == at - 1 or after[i].left_empty == before[i].left_empty)
+  }
+
+  require if source < band.end {
+    worth_of(after[at].placed) == band.bests(row + 1, source + 1).placed
+  }
+
+  require if at > 0 {
+    worth_of(after[at - 1].left_empty) == band.bests(row + 1, source).left_empty
+  }
+
+  claim band.has_arrivals_before(after, row + 1, source + 1)
+
+  unfold band.has_arrivals_before(before, row + 1, source) 1
+  unfold band.has_arrivals_before(after, row + 1, source + 1) 1
+}
+
+proof fn row_is_finished(band: Band, below: [Paths], row: Int) {
+  next_source = min(band.end, row + band.reach()) + 1
+
+  require band.start <= row < band.end, band.has_arrivals_before(below, row + 1, next_source)
+
+  claim band.has_arrivals(below, row + 1)
+  claim every paths in below { paths.set_aside is none }
+
+  unfold band.has_arrivals_before(below, row + 1, next_source) 1
 }
 
 proof fn cells_rise(band: Band, row: Int, source: Int, later_row: Int, later_source: Int) {
