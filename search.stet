@@ -242,7 +242,6 @@ fn trace_back(start: Size, end: Size, grid: Grid) -> List<Size?> {
   var sources = List<Size?>.filled(size, none)
   var row: Size = size, source: Size = size, move = grid.last_move
   while row > 0 or source > 0 {
-    invariant row <= size and sources.size == size
     invariant if leads_back {
       grid.leads_back(start, start + row, start + source, move)
         and grid.path(start, end, end, grid.last_move)
@@ -252,11 +251,6 @@ fn trace_back(start: Size, end: Size, grid: Grid) -> List<Size?> {
     invariant every above in 0..row { sources[above] is none }
     invariant keeps_order(sources, start + source, end)
     decreases row + source
-
-    proof {
-      unfold grid.leads_back(start, start + row, start + source, move) 1
-      unfold grid.path(start, start + row, start + source, move) 1
-    }
 
     match move {
       :place => {

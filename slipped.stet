@@ -191,10 +191,6 @@ pub fn align(row_count: Size, options: Options, score: pure fn(Size, Size) -> In
 
   var is_confirmed = List.filled(row_count, false)
   for row in options.confirmed {
-    invariant every marked, is_fixed in is_confirmed {
-      if is_fixed { options.confirmed.has(marked) }
-    }
-
     if not (0 <= row < row_count) { fail Problem.no_such_row(row) }
     is_confirmed[row] = true
   }
@@ -248,8 +244,6 @@ fn unplaced_values(sources: [Size?]) -> List<Size> {
 
   var values = List<Size>()
   for value in 0..sources.size {
-    invariant every listed in values { listed < value and not is_placed[listed] }
-
     if not is_placed[value] { values.push(value) }
   }
 

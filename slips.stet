@@ -84,12 +84,6 @@ fn find_stretches(sources: [Size?], start: Size, end: Size) -> List<Stretch> {
 
   var stretches = List<Stretch>()
   for row in start..end {
-    invariant stretches.size == stretch_count(sources, start, row)
-    invariant lists_stretches(stretches, sources, start, row)
-    invariant if row > start and sources[row - 1] is not none {
-      stretches.last() is some(last) and last.end == row
-    }
-
     source = sources[row] else continue
     offset = source - row
     if edit stretches.last() is some(last) and last.end == row and last.offset == offset {

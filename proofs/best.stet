@@ -33,25 +33,12 @@ spec fn next_value(sources: [Size?], row: Int) -> Int {
   if sources[row - 1] is some(value) { value + 1 } else { next_value(sources, row - 1) }
 }
 
-proof fn gap_carries_on(puzzle: Puzzle, rival: [Size?], row: Int) {
-  require puzzle.allows(rival), 0 <= row <= rival.size
-  claim if source_at(rival, row) is some(value) {
-    next_value(rival, row) <= value
-      and (source_at(rival, row - 1) is not none or next_value(rival, row) == value)
-  }
-}
-
 proof fn next_value_keeps_up(puzzle: Puzzle, rival: [Size?], row: Int) {
   require puzzle.allows(rival), 0 <= row <= rival.size
   claim row - next_value(rival, row) <= puzzle.options.max_offset
   decreases rival.size - row
 
-  gap_carries_on(puzzle, rival, row)
-  unfold next_value(rival, row) 1
-  if source_at(rival, row) is none {
-    next_value_keeps_up(puzzle, rival, row + 1)
-    unfold next_value(rival, row + 1) 1
-  }
+  if source_at(rival, row) is none { next_value_keeps_up(puzzle, rival, row + 1) }
 }
 
 proof fn rival_stays_in_band(band: Band, rival: [Size?], row: Int) {
@@ -64,9 +51,6 @@ proof fn rival_stays_in_band(band: Band, rival: [Size?], row: Int) {
   claim source_at(rival, band.start - 1) == band.start - 1
     and source_at(rival, band.end) == band.end
 
-  prove source_at(rival, band.start - 1) == band.start - 1
-    and source_at(rival, band.end) == band.end
-
   next_value_keeps_up(band.puzzle, rival, row)
 }
 
@@ -75,7 +59,6 @@ proof fn setting_aside_is_free(band: Band, row: Int, from: Int, to: Int) {
   claim is_at_most(band.bests(row, from).placed, band.bests(row, to).set_aside)
   decreases to - from
 
-  unfold band.bests(row, to) 1
   if from < to - 1 { setting_aside_is_free(band, row, from, to - 1) }
 }
 
@@ -100,8 +83,6 @@ proof fn entry_is_bounded(band: Band, rival: [Size?], row: Int, value: Int) {
   )
 
   rival_stays_in_band(band, rival, row)
-  gap_carries_on(puzzle, rival, row)
-  unfold next_value(rival, row) 1
   if next_value(rival, row) < value {
     setting_aside_is_free(band, row, next_value(rival, row), value)
   }
@@ -113,12 +94,9 @@ proof fn rival_is_bounded(band: Band, rival: [Size?], row: Int) {
   decreases row - band.start
 
   rival_stays_in_band(band, rival, row)
-  unfold next_value(rival, row) 1
-  unfold band.bests(row, next_value(rival, row)) 1
   if row == band.start { return }
 
   rival_is_bounded(band, rival, row - 1)
-  unfold band.puzzle.worth(rival, row) 1
   if rival[row - 1] is some(value) { entry_is_bounded(band, rival, row - 1, value) }
 }
 
@@ -129,16 +107,12 @@ proof fn worth_ignores_lower_rows(puzzle: Puzzle, first: [Size?], second: [Size?
   claim puzzle.worth(first, end) == puzzle.worth(second, end)
   decreases end
 
-  unfold puzzle.worth(first, end) 1
-  unfold puzzle.worth(second, end) 1
   if end > 0 { worth_ignores_lower_rows(puzzle, first, second, end - 1) }
 }
 
 proof fn nothing_is_best(puzzle: Puzzle, sources: [Size?]) {
   require sources.is_empty()
   claim puzzle.is_best(sources)
-
-  unfold puzzle.is_best(sources) 1
 }
 
 // The band's rows and the change back are worth as much as any path through it.
@@ -156,13 +130,8 @@ proof fn band_beats_rival(band: Band, sources: [Size?], rival: [Size?]) {
 
   claim puzzle.worth(rival, sources.size).is_at_most(puzzle.worth(sources, sources.size))
 
-  rival_stays_in_band(band, rival, band.end)
   rival_is_bounded(band, rival, band.end)
   entry_is_bounded(band, rival, band.end, band.end)
-  if band.end < puzzle.size() {
-    unfold puzzle.worth(rival, band.end + 1) 1
-    unfold puzzle.worth(sources, band.end + 1) 1
-  }
 }
 
 // The best repair of the rows above a band, and then of the band, is the best of both together.
@@ -181,9 +150,6 @@ proof fn solved_band_is_best(band: Band, above: [Size?], sources: [Size?]) {
   worth_ignores_lower_rows(puzzle, above, closed, band.start)
   worth_ignores_lower_rows(puzzle, sources, closed, band.start)
   worth_ignores_lower_rows(puzzle, sources, closed, band.end)
-  prove band.is_solved(closed)
-  unfold puzzle.is_best(above) 1
-  unfold puzzle.is_best(closed) 1
   prove every rival: List<Size?> {
     if puzzle.allows(rival) {
       puzzle.worth(rival, closed.size).is_at_most(puzzle.worth(closed, closed.size))
@@ -206,7 +172,6 @@ proof fn empty_band_is_best(band: Band, sources: [Size?]) {
   claim band.stays_best(sources, sources)
 
   if not (band.is_whole() and band.puzzle.is_best(sources)) { return }
-  unfold band.bests(band.end, band.end) 1
   solved_band_is_best(band, sources, sources)
 }
 
@@ -219,6 +184,5 @@ proof fn path_is_best(band: Band, grid: Grid, above: [Size?], sources: [Size?]) 
   if not (band.is_whole() and band.puzzle.is_best(above)) { return }
   end_is_reached(band, grid)
   path_is_worth(band, grid, sources, band.end, band.end, grid.last_move)
-  prove band.is_solved(sources) by { cases grid.last_move }
   solved_band_is_best(band, above, sources)
 }

@@ -79,8 +79,6 @@ proof fn clear_slip_is_touched(
     }
   })
 
-  prove source_at(sources, start - 1) == start - 1 and source_at(sources, end) == end
-  prove every row in start..end { source_at(sources, row) == row }
   shift_is_allowed(puzzle, sources, mended, start, end, offset)
   shift_is_one_stretch(mended, start, end, offset, end)
   slip_adds(puzzle, mended, sources, start, end)
@@ -89,7 +87,6 @@ proof fn clear_slip_is_touched(
     row => row_gain_of(puzzle, mended, row),
     row => puzzle.shift_gain(start, end, offset, row),
   )
-  unfold puzzle.is_best(sources) 1
 }
 
 pub proof fn best_finds_clear_slips(puzzle: Puzzle, sources: [Size?], slips: [Slip]) {
@@ -97,7 +94,6 @@ pub proof fn best_finds_clear_slips(puzzle: Puzzle, sources: [Size?], slips: [Sl
   require puzzle.allows(sources), puzzle.is_best(sources), lists_slips(slips, sources)
   claim puzzle.finds_clear_slips(slips)
 
-  unfold puzzle.finds_clear_slips(slips) 1
   prove every start in 0..puzzle.size() {
     every end in 0..puzzle.size() + 1 {
       every offset in -puzzle.size()..puzzle.size() {

@@ -61,12 +61,9 @@ proof fn slip_adds_above(
   decreases row
 
   unfold puzzle.worth(sources, row) 1
-  unfold puzzle.worth(undone, row) 1
   if row > 0 {
     slip_adds_above(puzzle, sources, undone, start, end, row - 1)
   }
-
-  cases row <= start, row <= end, row == end + 1
 }
 
 pub proof fn slip_adds(puzzle: Puzzle, sources: [Size?], undone: [Size?], start: Int, end: Int) {
@@ -95,20 +92,12 @@ proof fn undoing_is_allowed(
   require is_whole_slip(sources, start, end), is_undone(undone, sources, start, end)
   claim puzzle.allows(undone)
 
+  // No value crosses either end of the slip, so the rows outside it don't depend on it.
   prove every row in 0..sources.size {
     if sources[row] is some(value) {
       (row < start) == (value < start) and (row < end) == (value < end)
     }
   }
-
-  prove keeps_order(undone, 0, undone.size)
-  prove every value in 1..sources.size + 1 {
-    if carries_on(sources, value) { carries_on(undone, value) }
-  } by {
-    if start < value <= end { prove undone[value - 1] == value - 1 }
-  }
-
-  prove has_plain_gaps(undone)
 }
 
 proof fn empty_without_stretches(sources: [Size?], start: Int, end: Int) {
@@ -124,11 +113,7 @@ proof fn slip_has_stretch(puzzle: Puzzle, sources: [Size?], start: Int, end: Int
   require puzzle.allows(sources), is_whole_slip(sources, start, end)
   claim stretch_count(sources, start, end) >= 1
 
-  if stretch_count(sources, start, end) == 0 {
-    empty_without_stretches(sources, start, end)
-    prove sources[end - 1] is none
-    prove carries_on(sources, end)
-  }
+  if stretch_count(sources, start, end) == 0 { empty_without_stretches(sources, start, end) }
 }
 
 proof fn slip_clears_margin(puzzle: Puzzle, sources: [Size?], start: Int, end: Int) {
@@ -142,7 +127,6 @@ proof fn slip_clears_margin(puzzle: Puzzle, sources: [Size?], start: Int, end: I
   undone = range_list(0, sources.size)
     .map(row => if start <= row < end { Size(row) } else { sources[row] })
   undoing_is_allowed(puzzle, sources, undone, start, end)
-  unfold puzzle.is_best(sources) 1
   slip_adds(puzzle, sources, undone, start, end)
   slip_has_stretch(puzzle, sources, start, end)
 }
@@ -157,7 +141,6 @@ pub proof fn best_clears_margin(puzzle: Puzzle, sources: [Size?], slips: [Slip])
 
   claim clears_margin(slips, puzzle.options)
 
-  prove every slip in slips { is_whole_slip(sources, slip.start, slip.end) }
   prove every slip in slips {
     slip.stretches.size >= 1 and slip.gain >= slip.stretches.size * puzzle.options.margin
   } by {

@@ -38,9 +38,6 @@ proof fn bests_are_within(band: Band, row: Int, source: Int) {
   bests_are_within(band, row - 1, source - 1)
   bests_are_within(band, row - 1, source)
   bests_are_within(band, row, source - 1)
-  unfold has_int_scores(band.puzzle) 1
-  prove is_within(band.bests(row, source).placed, row - band.start)
-  prove is_within(band.bests(row, source).left_empty, row - band.start)
 }
 
 proof fn paths_are_small(band: Band, paths: Paths, row: Int, source: Int) {

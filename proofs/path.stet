@@ -64,7 +64,6 @@ proof fn diagonal_is_reached(band: Band, row: Int) {
   claim band.bests(row, row).placed is not none
   decreases row - band.start
 
-  unfold band.bests(row, row) 1
   if row > band.start { diagonal_is_reached(band, row - 1) }
 }
 
@@ -96,11 +95,8 @@ proof fn step_back(band: Band, grid: Grid, row: Int, source: Int, move: Move) {
       },
     )
 
-  unfold band.bests(row, source) 1
-  prove band.has(last.row, last.source) by { unfold band.bests(last.row, last.source) 1 }
   prove band.cell(last.row, last.source) == grid.cell(band.start, last.row, last.source)
   prove band.is_trail(band.trail(grid.trails, last.row, last.source), last.row, last.source)
-  cases move
 }
 
 proof fn path_leads_back(band: Band, grid: Grid, row: Int, source: Int, move: Move) {
@@ -108,7 +104,6 @@ proof fn path_leads_back(band: Band, grid: Grid, row: Int, source: Int, move: Mo
   claim grid.leads_back(band.start, row, source, move)
   decreases max(row + source - 2 * band.start, 0)
 
-  unfold grid.leads_back(band.start, row, source, move) 1
   if row == band.start and source == band.start { return }
   last = grid.previous(band.start, row, source, move)
   step_back(band, grid, row, source, move)
@@ -162,16 +157,12 @@ proof fn path_is_allowed(
 
   decreases max(row + source - 2 * band.start, 0)
 
-  if row == band.start and source == band.start {
-    unfold band.bests(row, source) 1
-    return
-  }
+  if row == band.start and source == band.start { return }
 
   last = grid.previous(band.start, row, source, move)
   step_back(band, grid, row, source, move)
   follows_back(band, grid, sources, row, source, move)
   path_is_allowed(band, grid, sources, last.row, last.source, last.move)
-  cases move
 }
 
 proof fn follows_back(band: Band, grid: Grid, sources: [Size?], row: Int, source: Int, move: Move) {
@@ -183,9 +174,6 @@ proof fn follows_back(band: Band, grid: Grid, sources: [Size?], row: Int, source
   claim band.is_followed(grid, sources, last.row, last.source, last.move)
   claim if move is :place { sources[row - 1] == source - 1 }
   claim if move is :leave_empty { sources[row - 1] is none }
-
-  unfold grid.path(band.start, row, source, move) 1
-  cases move
 }
 
 proof fn path_extends(band: Band, grid: Grid, above: [Size?], sources: [Size?]) {
@@ -229,15 +217,10 @@ proof fn path_is_worth(
 
   decreases max(row + source - 2 * band.start, 0)
 
-  if row == band.start and source == band.start {
-    unfold band.bests(row, source) 1
-    return
-  }
+  if row == band.start and source == band.start { return }
 
   last = grid.previous(band.start, row, source, move)
   step_back(band, grid, row, source, move)
   follows_back(band, grid, sources, row, source, move)
   path_is_worth(band, grid, sources, last.row, last.source, last.move)
-  unfold puzzle.worth(sources, row) 1
-  cases move, last.move
 }

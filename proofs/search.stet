@@ -193,8 +193,6 @@ proof fn row_is_begun(band: Band, below: [Paths], row: Int) {
 
   claim band.has_arrivals_before(below, row + 1, first)
   claim band.bests(row, first).set_aside is none
-
-  unfold band.has_arrivals_before(below, row + 1, first) 1
 }
 
 proof fn arrivals_are_added(band: Band, before: [Paths], after: [Paths], row: Int, source: Int) {
@@ -217,9 +215,6 @@ proof fn arrivals_are_added(band: Band, before: [Paths], after: [Paths], row: In
   }
 
   claim band.has_arrivals_before(after, row + 1, source + 1)
-
-  unfold band.has_arrivals_before(before, row + 1, source) 1
-  unfold band.has_arrivals_before(after, row + 1, source + 1) 1
 }
 
 proof fn row_is_finished(band: Band, below: [Paths], row: Int) {
@@ -229,14 +224,6 @@ proof fn row_is_finished(band: Band, below: [Paths], row: Int) {
 
   claim band.has_arrivals(below, row + 1)
   claim every paths in below { paths.set_aside is none }
-
-  unfold band.has_arrivals_before(below, row + 1, next_source) 1
-}
-
-proof fn cells_rise(band: Band, row: Int, source: Int, later_row: Int, later_source: Int) {
-  require band.has(row, source), band.has(later_row, later_source)
-  require row < later_row or (row == later_row and source < later_source)
-  claim band.cell(row, source) < band.cell(later_row, later_source)
 }
 
 proof fn trail_is_added(band: Band, before: [Trail], after: [Trail], row: Int, source: Int) {
@@ -248,12 +235,4 @@ proof fn trail_is_added(band: Band, before: [Trail], after: [Trail], row: Int, s
   require band.is_trail(after[at], row, source)
 
   claim band.has_trails(after, row, source + 1)
-
-  prove every r in band.start..row + 1 {
-    every s in band.start..band.end + 1 {
-      if band.has(r, s) and (r < row or s < source) { band.cell(r, s) < at }
-    }
-  } by {
-    cells_rise(band, r, s, row, source)
-  }
 }
