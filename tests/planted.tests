@@ -52,3 +52,14 @@ test "scattered typos don't look like a slip" (seed: u64) {
   found = align(size, options, (source, row) => if column[source] == row { 10 } else { 0 })
   expect found.slips.is_empty()
 }
+
+test "a slip of hundreds of rows is mended if max_offset allows it, and not otherwise" {
+  offset = each(-250, 250)
+  max_offset = each(249, 250)
+  found = align(size, Options { ..options, max_offset }, (source, row) => {
+    if source == row + offset { 10 } else { 0 }
+  })
+
+  offsets = found.slips.flat_map(slip => slip.stretches).map(stretch => stretch.offset)
+  expect offsets == if max_offset == 250 { [offset] } else { [] }
+}
