@@ -14,6 +14,11 @@
 4. A shift is only proposed if it improves my score by my margin, after its charges.
 5. The columns that I didn't name are left alone.
 6. The stretches and missing cells that I'm told about are just what the preview shows.
+7. No value moves further than my `max_offset`.
+8. A slip that would gain my margin isn't passed over.
+9. The table that I save is the preview, with my blank in just its holes.
+10. A call doesn't crash my program, unless my score does or memory runs out. If it fails, it tells
+    me the right reason and row.
 
 ## Other rules
 - The proposal is the repair with the highest gain, less one margin for each stretch. A gain of

@@ -77,19 +77,39 @@ for each row, and keeps 3 bytes for each. A million rows with a `max_offset` of 
 took 0.4 s.
 
 ## What's proved
-These hold for each call that returns. They're proved for tables of Text and Int, and for a score
-that could give any answers (proved.stet). rules.stet has their exact terms.
+These are proved for tables of any length, and for a score that could give any answers
+(proved.stet). rules.stet and ranking.stet have their exact terms.
 - The column's values stay in order, and none is invented or used twice.
 - Every value is either placed or listed as extra, and never both.
-- Confirmed rows keep their values.
-- The preview has each value where `sources` says, and the other columns are unchanged.
+- Confirmed rows keep their values, and no value moves more than `max_offset` rows.
+- No value is just thrown out of its row: a gap leaves rows empty or sets values aside, not both.
+- Each slip gains at least the margin, and one margin for each of its stretches.
+- The repair is the best of all that keep the first four rules: it has the highest gain, less one
+  margin for each stretch. A tie goes to more stretches, and then to fewer changed rows.
+- A clear slip is never passed over. If shifting a run of unconfirmed rows by one offset, within
+  `max_offset`, would gain the margin after its charges, then a slip is proposed that overlaps or
+  touches that run.
 - The slips, stretches and missing rows are just those in `sources`, and each slip's `gain` is the
   change in its rows' scores, less its charges.
-- A call fails only for the three reasons above.
+- The preview has each value where `sources` says, and the other columns are unchanged.
+  `filled_with` gives that same table, with your blank in just the holes.
+- A call fails for just the three reasons above. Its `Problem` is one that applies, and names the
+  first short row, or a confirmed row that doesn't exist.
+- Every call ends, and none panics unless your score does. `align` only asks your score about rows
+  that exist.
 
-**Checked on every call:** each slip gains the margin. The search is built to ensure it, and a call
-would panic before it returned one that didn't.
+**Where the proofs stop**
+- They're for `align`, and for tables of Text and of Int. Other types of cell run the same code.
+- They take it that your score returns an answer for any value in any row of the table.
+- They leave out running out of memory. That includes the one panic that they allow, which is an
+  overflow in counting a grid of 2^63 or more cells (`trail_count`).
+- "Best" is by your score. Whether that's what really happened to the table depends on the score.
 
-**Only tested:** that the repair is the best one, that it keeps within `max_offset`, that no call
-panics, and `filled_with`. The tests compare the search with every possible repair of tables of up
-to six rows, and plant slips in long ones.
+`stet add` still reports 19 unproved guards, since it doesn't use these claims. They stay in your
+build as run-time checks, and the last rule above says that only that overflow can fail.
+
+**Only tested:** that planted deletions and insertions are found in exactly their rows, that
+scattered typos aren't taken for a slip, that a slip can be repaired without the others, the wording
+of each `Problem`, and that a million rows can be repaired. The tests also compare the search with
+every possible repair of up to six rows, and with a plain search of 80 rows that have repeated
+values, negative scores and confirmed rows. The time and memory above were measured by hand.
