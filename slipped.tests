@@ -110,6 +110,16 @@ test "a clear slip doesn't carry a doubtful one in with it" {
   expect repaired("abcdefghijkl", "acde?fg?hijk", strict) == "acde?fghijk_"
 }
 
+test "the right rows between two slips stay put, at any margin that both slips gain" {
+  options = Options { ..usual, margin: each(1, 30) }
+  expect repaired("abcdefghijklmnopq", "acdef?ghiklmn?opq", options) == "a_cdefghi_klmnopq"
+}
+
+test "a clear slip doesn't run on over right rows to reach a doubtful one" {
+  strict = Options { ..usual, margin: 30 }
+  expect repaired("abcdefghijklmnop", "acdefgh?ijlmn?op", strict) == "a_cdefghijlmn?op"
+}
+
 test "a second stretch has to earn its own margin" {
   expect repaired("abcdefghij", "acdefghj..", Options { ..usual, margin: 5 }) == "a_cdefgh_j"
   expect repaired("abcdefghij", "acdefghj..", Options { ..usual, margin: 6 }) == "a_cdefghj."
