@@ -46,6 +46,58 @@ test "cells that were deleted or inserted are found exactly" (seed: u64) {
   expect found.extra == List<Size>.filled_by(size, row => row).filter(row => column[row] == junk)
 }
 
+// Adds a slip that ends back in line, with a stretch of each of these lengths.
+fn plant_slip(edit column: List<Int>, lengths: [Int], edit rng: random.Rng) {
+  is_up = rng.below(2) == 0
+  var next = column.size
+  for length in lengths {
+    count = 1 + rng.below(2)
+    if is_up { next += count } else { column.grow_by(count, junk) }
+    column.append(List<Int>.filled_by(length, i => next + i))
+    next += length
+  }
+
+  column.grow_to(next, junk)
+}
+
+type Margin = Int where 1 <= it <= 600
+
+test "whatever the margin, the slips that gain it are mended, and no other row is touched" (
+  margin: Margin,
+  seed: u64,
+) {
+  var rng = random.new(seed)
+  var column = List<Int>(), wanted = List<Int?>()
+
+  // It takes this many mended rows to pay for two changes and the margin.
+  enough = (2 * options.change_cost + margin).ceil_div(10)
+  for i in 0..8 {
+    start = column.size
+
+    // Two doubtful slips in a row could gain the margin as one shift.
+    if i % 2 == 1 and rng.below(2) == 0 {
+      plant_slip(edit column, [rng.below(enough)], edit rng)
+      for row in start..column.size { wanted.push(row) }
+    } else {
+      lengths = List.filled_by(1 + rng.below(2), _ => enough + rng.below(20))
+      plant_slip(edit column, lengths, edit rng)
+      for row in start..column.size { wanted.push(column.find(row)) }
+    }
+
+    // Four right rows are worth more than the two changes that it takes to leave them alone.
+    for _ in 0..4 + rng.below(enough) {
+      wanted.push(column.size)
+      column.push(column.size)
+    }
+  }
+
+  found = align(column.size, Options { ..options, margin }, (source, row) => {
+    if column[source] == row { 10 } else { 0 }
+  })
+
+  for row, source in found.sources { expect source == wanted[row] }
+}
+
 test "scattered typos don't look like a slip" (seed: u64) {
   var rng = random.new(seed)
   column = List.filled_by(size, row => if row % 4 == 0 { row + rng.below(21) - 10 } else { row })
