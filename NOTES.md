@@ -21,8 +21,9 @@
     me the right reason and row.
 
 ## Other rules
-- The proposal is the repair with the highest gain, less one margin for each stretch. A gain of
-  exactly the margin is enough.
+- A gain of exactly the margin is enough.
+- A slip that gains its margins doesn't run on past where it would stop with a margin of 1. So only
+  `change_cost` decides whether the right rows between it and the next slip stay put.
 - If the hole could equally be in any of several rows, as among repeated values, the repair that
   changes the fewest rows is proposed.
 - A change of offset either leaves rows empty or sets values aside, and never both. So a value that's

@@ -72,9 +72,9 @@ runs to the bottom, and six for one that ends sooner. Raise them if values often
 | `sources` | For each row, the row that its value comes from, or none. |
 | `preview` | The repaired table, with none for a missing cell. `filled_with(blank)` fills those in. `align` has no preview. |
 
-Time and memory grow with rows × `max_offset`. The search scores up to 2 × `max_offset` + 1 values
-for each row, and keeps 3 bytes for each. A million rows with a `max_offset` of 10 and a cheap score
-took 0.4 s.
+Time and memory grow with rows × `max_offset`. A search scores up to 2 × `max_offset` + 1 values
+for each row, and keeps 3 bytes for each. A call searches twice, or a few more times if the table is
+noisy. A million rows with a `max_offset` of 10 and a cheap score took 0.6 s.
 
 ## What's proved
 These are proved for tables of any length, and for a score that could give any answers
@@ -84,8 +84,9 @@ These are proved for tables of any length, and for a score that could give any a
 - Confirmed rows keep their values, and no value moves more than `max_offset` rows.
 - No value is just thrown out of its row: a gap leaves rows empty or sets values aside, not both.
 - Each slip gains at least the margin, and one margin for each of its stretches.
-- The repair is the best of all that keep the first four rules: it has the highest gain, less one
-  margin for each stretch. A tie goes to more stretches, and then to fewer changed rows.
+- The repair is the best that keeps the first four rules: it has the highest gain, less one margin
+  for each stretch. A tie goes to more stretches, and then to fewer changed rows. The exception is
+  that a slip may stop where one would stop with a margin of 1, even if running on ranks higher.
 - A clear slip is never passed over. If shifting a run of unconfirmed rows by one offset, within
   `max_offset`, would gain the margin after its charges, then a slip is proposed that overlaps or
   touches that run.
@@ -105,11 +106,12 @@ These are proved for tables of any length, and for a score that could give any a
   overflow in counting a grid of 2^63 or more cells (`trail_count`).
 - "Best" is by your score. Whether that's what really happened to the table depends on the score.
 
-`stet add` still reports 19 unproved guards, since it doesn't use these claims. They stay in your
+`stet add` still reports 22 unproved guards, since it doesn't use these claims. They stay in your
 build as run-time checks, and the last rule above says that only that overflow can fail.
 
-**Only tested:** that planted deletions and insertions are found in exactly their rows, that
-scattered typos aren't taken for a slip, that a slip can be repaired without the others, the wording
-of each `Problem`, and that a million rows can be repaired. The tests also compare the search with
-every possible repair of up to six rows, and with a plain search of 80 rows that have repeated
-values, negative scores and confirmed rows. The time and memory above were measured by hand.
+**Only tested:** that planted deletions and insertions are found in exactly their rows, that a slip
+that gains the margin doesn't run on over right rows to join the next, that scattered typos aren't
+taken for a slip, that a slip can be repaired without the others, the wording of each `Problem`, and
+that a million rows can be repaired. The tests also compare the search with every possible repair of
+up to six rows, and with a plain search of 80 rows that have repeated values, negative scores and
+confirmed rows. The time, memory and number of searches above were measured by hand.

@@ -98,6 +98,44 @@ pub spec fn Puzzle.is_best(self, sources: [Size?]) -> Bool {
   }
 }
 
+// The row keeps its value, and one next to it doesn't.
+pub spec fn is_beside_slip(sources: [Size?], row: Int) -> Bool {
+  source_at(sources, row) == row
+    and (source_at(sources, row - 1) != row - 1 or source_at(sources, row + 1) != row + 1)
+}
+
+// The rival doesn't move a row that's beside a slip in both of the other two.
+pub spec fn keeps_fences(rival: [Size?], sources: [Size?], draft: [Size?]) -> Bool {
+  every row in 0..rival.size {
+    if is_beside_slip(sources, row) and is_beside_slip(draft, row) { rival[row] == row }
+  }
+}
+
+// No repair that keeps those rows is worth more.
+pub spec fn Puzzle.is_best_within(self, sources: [Size?], draft: [Size?]) -> Bool {
+  opaque
+
+  every rival: List<Size?> {
+    if @allows(rival) and keeps_fences(rival, sources, draft) {
+      @worth(rival, sources.size).is_at_most(@worth(sources, sources.size))
+    }
+  }
+}
+
+// It's the best repair at the lowest margin.
+pub spec fn Puzzle.is_best_draft(self, draft: [Size?]) -> Bool {
+  lenient = Puzzle { ..self, options: Options { ..@options, margin: 1 } }
+  lenient.allows(draft) and lenient.is_best(draft)
+}
+
+// A repair can only be worth more by running on past the end of one of these slips, at a row where
+// a slip of the best draft ends too.
+pub spec fn Puzzle.is_best_fenced(self, sources: [Size?]) -> Bool {
+  opaque
+
+  any draft: List<Size?> { @is_best_draft(draft) and @is_best_within(sources, draft) }
+}
+
 // Giving rows start..end the values from row + offset would gain the margin. Values don't leave
 // those rows, so the gap at one end is left empty. This doesn't use Worth, so it also checks that.
 pub spec fn Puzzle.is_clear_slip(self, start: Int, end: Int, offset: Int) -> Bool {

@@ -10,7 +10,7 @@
 part proofs/search, proofs/path, proofs/best, proofs/overflow
 
 import ./ranking { Puzzle, Worth, puzzle_of, source_at }
-import ./rules { carries_on, has_plain_gaps, keeps_order, keeps_within }
+import ./rules { carries_on, has_plain_gaps, keeps_confirmed, keeps_order, keeps_within }
 import ./scoring { Options, empty_score }
 
 // A gap is a run of leave_empty or a run of set_aside, and never both. Together they would just
@@ -43,30 +43,25 @@ type Grid { reach: Size, trails: List<Trail>, last_move: Move }
 
 // Returns, for each row, the row whose value it should get, or none if it should be left empty.
 pub fn best_sources(
-  is_confirmed: [Bool],
+  row_count: Size,
   options: Options,
   score: pure fn(Size, Size) -> Int,
 ) -> List<Size?> {
-  spec puzzle = puzzle_of(is_confirmed.size, options, score)
-  spec are_listed = every row, is_fixed in is_confirmed {
-    if is_fixed { options.confirmed.has(row) }
-  }
+  spec puzzle = puzzle_of(row_count, options, score)
 
-  claim if are_listed { puzzle.is_best(result) }
-  claim result.size == is_confirmed.size and keeps_order(result, 0, result.size)
+  require options.confirmed.all(row => 0 <= row < row_count)
+  claim puzzle.is_best(result)
+  claim result.size == row_count and keeps_order(result, 0, row_count)
   claim keeps_within(result, options.max_offset) and has_plain_gaps(result)
-  claim every row, is_fixed in is_confirmed {
-    if is_fixed { result[row] == row }
-  }
+  claim keeps_confirmed(result, options.confirmed)
+
+  is_confirmed = marked(row_count, options.confirmed)
 
   // No value can cross a confirmed row, so the rows between two of them are searched by themselves.
   var sources = List<Size?>()
   proof nothing_is_best(puzzle, sources)
   for end, is_fixed in is_confirmed {
-    invariant if are_listed {
-      puzzle.is_best(sources) and is_edge(puzzle, sources.size - 1)
-    }
-
+    invariant puzzle.is_best(sources) and is_edge(puzzle, sources.size - 1)
     invariant every row in 0..end {
       if is_confirmed[row] { row < sources.size and sources[row] == row }
     }
@@ -76,12 +71,23 @@ pub fn best_sources(
       and has_plain_gaps(sources)
 
     if not is_fixed { continue }
-    extend_to(edit sources, end, is_confirmed.size, options, score)
+    extend_to(edit sources, end, row_count, options, score)
     sources.push(end)
   }
 
-  extend_to(edit sources, is_confirmed.size, is_confirmed.size, options, score)
+  extend_to(edit sources, row_count, row_count, options, score)
   sources
+}
+
+fn marked(row_count: Size, rows: [Int]) -> List<Bool> {
+  require rows.all(row => 0 <= row < row_count)
+  claim never panics
+  claim result.size == row_count
+  claim every row, is_marked in result { is_marked == rows.has(row) }
+
+  var marks = List.filled(row_count, false)
+  for row in rows { marks[row] = true }
+  marks
 }
 
 // Adds the sources of the rows from sources.size up to end.

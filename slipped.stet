@@ -3,6 +3,7 @@
 
 pub module
 
+import ./fences { fenced_sources }
 import ./preview { extra_cells, realigned }
 import ./proofs/clear_slip { best_finds_clear_slips }
 import ./proofs/margin { best_clears_margin, gain_of, row_gain_of }
@@ -13,7 +14,6 @@ import ./rules {
   lists_slips, only_column, row_gain, slip_gain,
 }
 import ./scoring
-import ./search
 import ./slips { find_slips }
 
 pub type NonNegative = scoring.NonNegative
@@ -85,7 +85,7 @@ pub fn repair_column<Cell: Copy>(
   claim if fails :no_such_row(row) { is_stray_confirmed(row, options.confirmed, rows.size) }
   claim if succeeds { is_faithful(result, rows, only_column(column), options) }
   claim if succeeds {
-    puzzle.is_best(result.sources) and puzzle.finds_clear_slips(result.slips)
+    puzzle.is_best_fenced(result.sources) and puzzle.finds_clear_slips(result.slips)
   }
 
   claim if succeeds {
@@ -125,7 +125,7 @@ pub fn repair_block<Cell: Copy>(
   claim if fails :no_such_row(row) { is_stray_confirmed(row, options.confirmed, rows.size) }
   claim if succeeds { is_faithful(result, rows, block, options) }
   claim if succeeds {
-    puzzle.is_best(result.sources) and puzzle.finds_clear_slips(result.slips)
+    puzzle.is_best_fenced(result.sources) and puzzle.finds_clear_slips(result.slips)
   }
 
   claim if succeeds {
@@ -178,7 +178,7 @@ pub fn align(row_count: Size, options: Options, score: pure fn(Size, Size) -> In
   claim if succeeds { keeps_within(result.sources, options.max_offset) }
   claim if succeeds { has_plain_gaps(result.sources) }
   claim if succeeds {
-    puzzle.is_best(result.sources) and puzzle.finds_clear_slips(result.slips)
+    puzzle.is_best_fenced(result.sources) and puzzle.finds_clear_slips(result.slips)
   }
 
   claim if succeeds {
@@ -189,13 +189,11 @@ pub fn align(row_count: Size, options: Options, score: pure fn(Size, Size) -> In
     every slip in result.slips { slip.gain == slip_gain(slip, result.sources, options, score) }
   }
 
-  var is_confirmed = List.filled(row_count, false)
   for row in options.confirmed {
     if not (0 <= row < row_count) { fail Problem.no_such_row(row) }
-    is_confirmed[row] = true
   }
 
-  sources = search.best_sources(is_confirmed, options, score)
+  sources = fenced_sources(row_count, options, score)
   missing = empty_rows(sources)
   extra = unplaced_values(sources)
   found = find_slips(sources, options, score)

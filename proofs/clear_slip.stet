@@ -64,7 +64,9 @@ proof fn clear_slip_is_touched(
   end: Int,
   offset: Int,
 ) {
-  require sources.size <= Size.max_items(), puzzle.allows(sources), puzzle.is_best(sources)
+  require sources.size <= Size.max_items(),
+    puzzle.allows(sources),
+    puzzle.is_best_within(sources, sources)
   require puzzle.is_clear_slip(start, end, offset)
   claim any row in start - 1..end + 1 { source_at(sources, row) != row }
 
@@ -91,7 +93,9 @@ proof fn clear_slip_is_touched(
 
 pub proof fn best_finds_clear_slips(puzzle: Puzzle, sources: [Size?], slips: [Slip]) {
   require sources.size <= Size.max_items()
-  require puzzle.allows(sources), puzzle.is_best(sources), lists_slips(slips, sources)
+  require puzzle.allows(sources),
+    puzzle.is_best_within(sources, sources),
+    lists_slips(slips, sources)
   claim puzzle.finds_clear_slips(slips)
 
   prove every start in 0..puzzle.size() {

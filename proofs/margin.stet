@@ -120,7 +120,9 @@ proof fn slip_clears_margin(puzzle: Puzzle, sources: [Size?], start: Int, end: I
   count = stretch_count(sources, start, end)
 
   require sources.size <= Size.max_items()
-  require puzzle.allows(sources), puzzle.is_best(sources), is_whole_slip(sources, start, end)
+  require puzzle.allows(sources),
+    puzzle.is_best_within(sources, sources),
+    is_whole_slip(sources, start, end)
 
   claim count >= 1 and net_gain(puzzle, sources, start, end) >= count * puzzle.options.margin
 
@@ -133,7 +135,9 @@ proof fn slip_clears_margin(puzzle: Puzzle, sources: [Size?], start: Int, end: I
 
 pub proof fn best_clears_margin(puzzle: Puzzle, sources: [Size?], slips: [Slip]) {
   require sources.size <= Size.max_items()
-  require puzzle.allows(sources), puzzle.is_best(sources), lists_slips(slips, sources)
+  require puzzle.allows(sources),
+    puzzle.is_best_within(sources, sources),
+    lists_slips(slips, sources)
   require every slip in slips {
     slip.stretches.size == stretch_count(sources, slip.start, slip.end)
       and slip.gain == net_gain(puzzle, sources, slip.start, slip.end)

@@ -2,7 +2,7 @@
 // long one. The models share no code with the package.
 
 import random
-import slipped { Options, align }
+import slipped { Alignment, Options, Slip, align }
 
 const small_size = 6
 
@@ -164,17 +164,43 @@ fn Puzzle.linked(self, rank: (Int, Int, Int), last: Pair, pair: Pair) -> (Int, I
   (net, rank.1 + Int(is_change and is_moved), rank.2 + Int(not is_moved))
 }
 
+fn Puzzle.aligned(self) -> Alignment {
+  align(@scores.size, @options, (source, row) => @scores[row][source])
+}
+
+fn Puzzle.expect_none_better(self, found: Alignment) {
+  pairs = pairs_of(found.sources)
+  expect @allows(pairs)
+  expect @rank(pairs) == @best_rank()
+
+  if @scores.size <= small_size {
+    allowed = all_placements(@scores.size).filter(other => @allows(other))
+    expect allowed.all(other => @rank(other) <= @rank(pairs))
+  }
+}
+
+fn is_beside(row: Int, slips: [Slip]) -> Bool {
+  slips.any(slip => row == slip.start - 1 or row == slip.end)
+}
+
 fn expect_best_repair(puzzle: Puzzle) {
   size = puzzle.scores.size
-  found = align(size, puzzle.options, (source, row) => puzzle.scores[row][source])
-  pairs = pairs_of(found.sources)
-  expect puzzle.allows(pairs)
-  expect puzzle.rank(pairs) == puzzle.best_rank()
+  options = puzzle.options
 
-  if size <= small_size {
-    allowed = all_placements(size).filter(other => puzzle.allows(other))
-    expect allowed.all(other => puzzle.rank(other) <= puzzle.rank(pairs))
-  }
+  // At the lowest margin, no repair at all is better.
+  lenient = Puzzle { ..puzzle, options: Options { ..options, margin: 1 } }
+  draft = lenient.aligned()
+  lenient.expect_none_better(draft)
+
+  // At any other, none is better that stops where a slip that gains the margin stops in both.
+  found = puzzle.aligned()
+  pairs = pairs_of(found.sources)
+  clear = draft.slips.filter(slip => slip.gain >= options.margin * slip.stretches.size)
+  fences = List<Int>
+    .filled_by(size, row => row)
+    .filter(row => is_beside(row, clear) and is_beside(row, found.slips))
+  fenced = Options { ..options, confirmed: options.confirmed + fences }
+  Puzzle { ..puzzle, options: fenced }.expect_none_better(found)
 
   // Each slip is a repair in its own right, and is worth what it says.
   for slip in found.slips {
