@@ -9,14 +9,6 @@ spec fn has_same_terms(first: Puzzle, second: Puzzle) -> Bool {
     and first.options.margin == second.options.margin
 }
 
-proof fn worth_is_same(first: Puzzle, second: Puzzle, sources: [Size?], end: Int) {
-  require has_same_terms(first, second), end >= 0
-  claim first.worth(sources, end) == second.worth(sources, end)
-  decreases end
-
-  if end > 0 { worth_is_same(first, second, sources, end - 1) }
-}
-
 pub proof fn fences_keep_best(
   puzzle: Puzzle,
   fenced: Puzzle,
@@ -31,14 +23,4 @@ pub proof fn fences_keep_best(
 
   claim puzzle.allows(sources)
   claim puzzle.is_best_within(sources, draft) and puzzle.is_best_within(sources, sources)
-
-  worth_is_same(puzzle, fenced, sources, sources.size)
-  prove every rival: List<Size?> {
-    if puzzle.allows(rival) and keeps_fences(rival, sources, draft) {
-      puzzle.worth(rival, sources.size).is_at_most(puzzle.worth(sources, sources.size))
-    }
-  } by {
-    prove fenced.allows(rival)
-    worth_is_same(puzzle, fenced, rival, sources.size)
-  }
 }
