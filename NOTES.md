@@ -1,6 +1,22 @@
 # Notes
 
 ## Open questions
+- **What should a row that's left empty score?** Here it's 0, or its present score if that's lower,
+  so that throwing out bad values isn't a repair. With negative scores, that can put the hole in the
+  wrong row and a right value in the row next to it. With a score of 10 less the distance, one
+  deleted cell was misplaced in a third of random tables, and in none once scores stopped at 0.
+  If it always scored 0 the hole would be right, but any run of bad values could be thrown out as a
+  slip. If negative scores were refused, both would be right, but callers couldn't use penalties.
+- **May two doubtful slips be proposed as one?** Here they are, if one shift over both gains the
+  margin, as rule 8 requires. That moves the right rows between them: with fits of 10 and a margin
+  of 1,000, two slips of 70 rows take the 20 right rows between them along. The alternative is to
+  propose nothing there, and so to miss some long slips in noisy tables.
+- **Should a caller be told when `max_offset` was too small?** Here they aren't. After three
+  deletions with a `max_offset` of 2, the rows below the third are moved by 2 and are still wrong.
+  The alternative is to fail, or to mark each stretch whose offset is at the limit.
+- **Should a short last row be accepted?** Deleting a cell of the last column leaves one, if the
+  file drops trailing blanks. Here the call fails with `short_row`, and the caller has to pad it.
+  The alternative is to treat the row as having no value.
 - **Does the margin apply to the whole repair, or to each shift?** Here it's each shift, so that one
   clear slip can't carry a doubtful one in with it. Stretches with no unmoved row between them can
   only be applied together, so they're judged together, and need one margin each.
@@ -25,9 +41,10 @@
 - A slip that gains its margins doesn't run on past where it would stop with a margin of 1. So only
   `change_cost` decides whether the right rows between it and the next slip stay put.
 - If the hole could equally be in any of several rows, as among repeated values, the repair that
-  changes the fewest rows is proposed.
+  changes the fewest rows is proposed, unless a negative score moves the hole.
 - A change of offset either leaves rows empty or sets values aside, and never both. So a value that's
-  simply wrong isn't reported: it stays in its row, or moves along with its stretch.
+  simply wrong isn't reported: it stays in its row, or moves along with its stretch. But if it
+  scores far enough below 0, it may be listed as extra, with a neighbor's value in its place.
 - The preview has as many rows as the table, and a blank is a value like any other. So the blank that
   a deletion leaves at the bottom is listed as extra, and a last row that an insertion added is
   listed as missing its value.

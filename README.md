@@ -51,18 +51,23 @@ A call fails with a `Problem` if a confirmed row doesn't exist, a row is too sho
 suspect columns, or the block is empty.
 
 **The score** is an Int, and higher is better. Make it positive for a value that fits, and 0 for one
-that's no better than an empty cell. It may be negative, but emptying a row never counts as an
-improvement. The row is passed whole, so ignore its suspect columns.
+that's no better than an empty cell. The row is passed whole, so ignore its suspect columns.
+
+**Keep scores at 0 or above if you can,** as with `max(score, 0)`. A negative score is allowed, but
+a row keeps that penalty when it's left empty. So the repair may fill the row with a neighbor's
+value, and report the neighbor's cell as the missing one.
 
 | Option | Meaning |
 |-|-|
-| `max_offset` | How many rows out of place a value may be. Slips add up, so three deletions need 3. Values that are further out won't be put right. |
+| `max_offset` | How many rows out of place a value may be. Slips add up, so three deletions need 3. Values that are further out won't be put right, and may be moved by the wrong offset with no warning. |
 | `change_cost` | The charge for each change of offset, whatever its size, including the change back to 0. |
 | `margin` | What a slip's repair must gain for each of its stretches, after those charges. It's at least 1. |
 | `confirmed` | Rows that keep their values, such as a header. No value crosses one. This is optional. |
 
 If a fit scores 10, a `change_cost` of 15 and a `margin` of 30 need five mended rows for a slip that
-runs to the bottom, and six for one that ends sooner. Raise them if values often fit by chance.
+runs to the bottom, and six for one that ends sooner. Raise both if values often fit by chance:
+with a low `change_cost`, such fits can break a slip into pieces. Two slips that each fall short of
+the margin may be proposed as one, which also moves the right rows between them.
 
 | In the result | Meaning |
 |-|-|
@@ -104,7 +109,9 @@ These are proved for tables of any length, and for a score that could give any a
 - They take it that your score returns an answer for any value in any row of the table.
 - They leave out running out of memory. That includes the one panic that they allow, which is an
   overflow in counting a grid of 2^63 or more cells (`trail_count`).
-- "Best" is by your score. Whether that's what really happened to the table depends on the score.
+- "Best" and `gain` go by your score, where a row that's left empty scores 0, or its present score
+  if that's lower. The best repair may not be what really happened to the table, and it may move
+  values that were right.
 
 `stet add` still reports 22 unproved guards, since it doesn't use these claims. They stay in your
 build as run-time checks, and the last rule above says that only that overflow can fail.

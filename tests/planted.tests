@@ -46,6 +46,15 @@ test "cells that were deleted or inserted are found exactly" (seed: u64) {
   expect found.extra == List<Size>.filled_by(size, row => row).filter(row => column[row] == junk)
 }
 
+test "near misses don't move the hole, so long as no score is below 0" (seed: u64) {
+  var rng = random.new(seed)
+  wanted = List.filled_by(size, row => 20 * row + rng.below(20))
+  deleted = rng.below(size - 20)
+  column = wanted[..deleted] + wanted[deleted + 1..] + [junk]
+  found = align(size, options, (source, row) => max(10 - (column[source] - wanted[row]).abs(), 0))
+  expect found.missing == [deleted] and found.extra == [size - 1]
+}
+
 // Adds a slip that ends back in line, with a stretch of each of these lengths.
 fn plant_slip(edit column: List<Int>, lengths: [Int], edit rng: random.Rng) {
   is_up = rng.below(2) == 0
