@@ -87,6 +87,19 @@ pub spec fn Puzzle.allows(self, sources: [Size?]) -> Bool {
     and has_plain_gaps(sources)
 }
 
+// No repair that could be chosen has a value that scores below 0, outside the confirmed rows.
+pub spec fn Puzzle.weighs_no_negative(self) -> Bool {
+  opaque
+
+  every rival: List<Size?> {
+    if @allows(rival) {
+      every row, source in rival {
+        if source is some(value) { @options.confirmed.has(row) or @fit(value, row) >= 0 }
+      }
+    }
+  }
+}
+
 // No repair that's allowed is worth more over the rows that these sources are for.
 pub spec fn Puzzle.is_best(self, sources: [Size?]) -> Bool {
   opaque

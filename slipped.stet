@@ -84,6 +84,7 @@ pub fn repair_column<Cell: Copy>(
   claim if fails :short_row(row) { is_first_short_row(row, rows, column + 1) }
   claim if fails :no_such_row(row) { is_stray_confirmed(row, options.confirmed, rows.size) }
   claim if succeeds { is_faithful(result, rows, only_column(column), options) }
+  claim if succeeds { puzzle.weighs_no_negative() }
   claim if succeeds {
     puzzle.is_best_fenced(result.sources) and puzzle.finds_clear_slips(result.slips)
   }
@@ -124,6 +125,7 @@ pub fn repair_block<Cell: Copy>(
   claim if fails :short_row(row) { is_first_short_row(row, rows, block.end) }
   claim if fails :no_such_row(row) { is_stray_confirmed(row, options.confirmed, rows.size) }
   claim if succeeds { is_faithful(result, rows, block, options) }
+  claim if succeeds { puzzle.weighs_no_negative() }
   claim if succeeds {
     puzzle.is_best_fenced(result.sources) and puzzle.finds_clear_slips(result.slips)
   }
@@ -177,6 +179,7 @@ pub fn align(row_count: Size, options: Options, score: pure fn(Size, Size) -> In
   claim if succeeds { keeps_confirmed(result.sources, options.confirmed) }
   claim if succeeds { keeps_within(result.sources, options.max_offset) }
   claim if succeeds { has_plain_gaps(result.sources) }
+  claim if succeeds { puzzle.weighs_no_negative() }
   claim if succeeds {
     puzzle.is_best_fenced(result.sources) and puzzle.finds_clear_slips(result.slips)
   }
