@@ -1,12 +1,6 @@
 # Notes
 
 ## Open questions
-- **What should a row that's left empty score?** Here it's 0, or its present score if that's lower,
-  so that throwing out bad values isn't a repair. With negative scores, that can put the hole in the
-  wrong row and a right value in the row next to it. With a score of 10 less the distance, one
-  deleted cell was misplaced in a third of random tables, and in none once scores stopped at 0.
-  If it always scored 0 the hole would be right, but any run of bad values could be thrown out as a
-  slip. If negative scores were refused, both would be right, but callers couldn't use penalties.
 - **May two doubtful slips be proposed as one?** Here they are, if one shift over both gains the
   margin, as rule 8 requires. That moves the right rows between them: with fits of 10 and a margin
   of 1,000, two slips of 70 rows take the 20 right rows between them along. The alternative is to
@@ -35,19 +29,20 @@
 9. The table that I save is the preview, with my blank in just its holes.
 10. A call doesn't crash my program, unless my score does or memory runs out. If it fails, it tells
     me the right reason and row.
+11. I never get a repair that was chosen with a score below 0, and I'm refused only for a true
+    reason.
 
 ## Other rules
 - A gain of exactly the margin is enough.
 - A slip that gains its margins doesn't run on past where it would stop with a margin of 1. So only
   `change_cost` decides whether the right rows between it and the next slip stay put.
 - If the hole could equally be in any of several rows, as among repeated values, the repair that
-  changes the fewest rows is proposed, unless a negative score moves the hole.
+  changes the fewest rows is proposed.
 - A change of offset either leaves rows empty or sets values aside, and never both. So a value that's
-  simply wrong isn't reported: it stays in its row, or moves along with its stretch. But if it
-  scores far enough below 0, it may be listed as extra, with a neighbor's value in its place.
+  simply wrong isn't reported: it stays in its row, or moves along with its stretch.
 - The preview has as many rows as the table, and a blank is a value like any other. So the blank that
   a deletion leaves at the bottom is listed as extra, and a last row that an insertion added is
   listed as missing its value.
 - A slip that runs to the bottom of the table isn't charged for changing back. One that stops at a
   confirmed row is.
-- A row that's left empty scores 0, or its present score if that's lower.
+- A row that's left empty scores 0.

@@ -47,15 +47,21 @@ any type that can be copied.
 | `repair_block(rows, Block { start, end }, options, score)` | Adjacent columns that slipped together | The block's cells and a row |
 | `align(row_count, options, score)` | Data in any other form, such as your own records | The number of the row that the value is in now, and of the row to try it in |
 
-A call fails with a `Problem` if a confirmed row doesn't exist, a row is too short to have the
-suspect columns, or the block is empty.
+A call fails with the first `Problem` that applies:
+
+| Problem | Meaning |
+|-|-|
+| `empty_block` | The block has no columns. |
+| `short_row(row)` | This is the first row that's too short to have the suspect columns. |
+| `no_such_row(row)` | This row is confirmed, but doesn't exist. |
+| `negative_score(row, source)` | A value scores below 0 in a row where it may go. `row` is the topmost such row, and `source` is the present row of the topmost such value for it. |
 
 **The score** is an Int, and higher is better. Make it positive for a value that fits, and 0 for one
 that's no better than an empty cell. The row is passed whole, so ignore its suspect columns.
 
-**Keep scores at 0 or above if you can,** as with `max(score, 0)`. A negative score is allowed, but
-a row keeps that penalty when it's left empty. So the repair may fill the row with a neighbor's
-value, and report the neighbor's cell as the missing one.
+**Keep scores at 0 or above,** as with `max(score, 0)`, or the call fails. That applies wherever a
+value may go: its own row or one within `max_offset`, where neither row is confirmed and no
+confirmed row lies between them. No other score matters, so a confirmed header may score anything.
 
 | Option | Meaning |
 |-|-|
@@ -78,8 +84,8 @@ the margin may be proposed as one, which also moves the right rows between them.
 | `preview` | The repaired table, with none for a missing cell. `filled_with(blank)` fills those in. `align` has no preview. |
 
 Time and memory grow with rows × `max_offset`. A search scores up to 2 × `max_offset` + 1 values
-for each row, and keeps 3 bytes for each. A call searches twice, or a few more times if the table is
-noisy. A million rows with a `max_offset` of 10 and a cheap score took 0.6 s.
+for each row, and keeps 3 bytes for each. A call checks those scores once and then searches twice, or a
+few more times if the table is noisy. A million rows with a `max_offset` of 10 and a cheap score took 0.6 s.
 
 ## What's proved
 These are proved for tables of any length, and for a score that could give any answers
@@ -99,8 +105,10 @@ These are proved for tables of any length, and for a score that could give any a
   change in its rows' scores, less its charges.
 - The preview has each value where `sources` says, and the other columns are unchanged.
   `filled_with` gives that same table, with your blank in just the holes.
-- A call fails for just the three reasons above. Its `Problem` is one that applies, and names the
-  first short row, or a confirmed row that doesn't exist.
+- A call fails for just the four reasons above. Its `Problem` is one that applies, and names the
+  rows that the table above says. It's only `negative_score` if none of the other three applies.
+- If a call succeeds, then no repair that it could have chosen has a value that scores below 0,
+  outside the confirmed rows.
 - Every call ends, and none panics unless your score does. `align` only asks your score about rows
   that exist.
 
@@ -109,9 +117,8 @@ These are proved for tables of any length, and for a score that could give any a
 - They take it that your score returns an answer for any value in any row of the table.
 - They leave out running out of memory. That includes the one panic that they allow, which is an
   overflow in counting a grid of 2^63 or more cells (`trail_count`).
-- "Best" and `gain` go by your score, where a row that's left empty scores 0, or its present score
-  if that's lower. The best repair may not be what really happened to the table, and it may move
-  values that were right.
+- "Best" and `gain` go by your score, where a row that's left empty scores 0. The best repair may
+  not be what really happened to the table, and it may move values that were right.
 
 `stet add` still reports 22 unproved guards, since it doesn't use these claims. They stay in your
 build as run-time checks, and the last rule above says that only that overflow can fail.
@@ -120,5 +127,5 @@ build as run-time checks, and the last rule above says that only that overflow c
 that gains the margin doesn't run on over right rows to join the next, that scattered typos aren't
 taken for a slip, that a slip can be repaired without the others, the wording of each `Problem`, and
 that a million rows can be repaired. The tests also compare the search with every possible repair of
-up to six rows, and with a plain search of 80 rows that have repeated values, negative scores and
+up to six rows, and with a plain search of 80 rows that have repeated values and
 confirmed rows. The time, memory and number of searches above were measured by hand.

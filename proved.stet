@@ -1,6 +1,8 @@
 // A claim about a function that takes a score is only proved for the scores that it's given. These
 // look their answers up in a table that could hold anything, so they stand for any score.
 
+import ./ranking { puzzle_of }
+import ./rules { cell_score }
 import ./search { trail_count }
 import ./slipped { Alignment, Block, Options, Repair, align, repair_block, repair_column }
 
@@ -77,10 +79,16 @@ pub fn saved_table(
   scores: Map<(Text, List<Text>), Int>,
   blank: Text,
 ) -> (List<List<Text>>, List<Size?>) {
+  spec puzzle = puzzle_of(rows.size, options, (source, row) => {
+    cell_score(rows, column, source, row, (value, cells) => scores.get((value, copy cells)) else 0)
+  })
+
   claim never panics except [trail_count]
   claim terminates
   claim succeeds
-    == (rows.all(row => column < row.size) and options.confirmed.all(row => 0 <= row < rows.size))
+    == (rows.all(row => column < row.size)
+      and options.confirmed.all(row => 0 <= row < rows.size)
+      and not puzzle.has_negative())
   claim if succeeds {
     (saved, sources) = result
     saved.size == rows.size and sources.size == rows.size and every row, cells in saved {

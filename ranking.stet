@@ -22,6 +22,39 @@ pub spec fn Puzzle.fit(self, source: Int, row: Int) -> Int {
   if 0 <= row < @size() and 0 <= source < @scores[row].size { @scores[row][source] } else { 0 }
 }
 
+// The row is the value's own or within max_offset of it. Neither row is confirmed, and nor is one
+// between them.
+pub spec fn Puzzle.may_go(self, source: Int, row: Int) -> Bool {
+  0 <= source < @size()
+    and 0 <= row < @size()
+    and -@options.max_offset <= source - row <= @options.max_offset
+    and every fixed in @options.confirmed { not (min(source, row) <= fixed <= max(source, row)) }
+}
+
+pub spec fn Puzzle.is_negative(self, source: Int, row: Int) -> Bool {
+  @may_go(source, row) and @fit(source, row) < 0
+}
+
+// Some value scores below 0 in a row where it may go.
+pub spec fn Puzzle.has_negative(self) -> Bool {
+  opaque
+
+  any row in 0..@size() {
+    any source in 0..@size() { @is_negative(source, row) }
+  }
+}
+
+// This is the topmost such row, and the topmost such value for it.
+pub spec fn Puzzle.is_first_negative(self, source: Int, row: Int) -> Bool {
+  opaque
+
+  @is_negative(source, row)
+    and (every above in 0..row {
+      every value in 0..@size() { not @is_negative(value, above) }
+    })
+    and every value in 0..source { not @is_negative(value, row) }
+}
+
 // The score is the rows' total, less the charges and a margin for each stretch.
 pub spec data Worth { score: Int = 0, stretches: Int = 0, disturbed_rows: Int = 0 }
 
@@ -46,7 +79,7 @@ pub spec fn Puzzle.value_worth(self, source: Int?, row: Int) -> Worth {
   if source is some(value) {
     Worth { score: @fit(value, row), disturbed_rows: if value == row { 0 } else { 1 } }
   } else {
-    Worth { score: min(@fit(row, row), 0), disturbed_rows: 1 }
+    Worth { score: 0, disturbed_rows: 1 }
   }
 }
 
@@ -165,7 +198,7 @@ pub spec fn Puzzle.is_clear_slip(self, start: Int, end: Int, offset: Int) -> Boo
 
 pub spec fn Puzzle.shift_gain(self, start: Int, end: Int, offset: Int, row: Int) -> Int {
   now = @fit(row, row)
-  if start <= row + offset < end { @fit(row + offset, row) - now } else { -max(now, 0) }
+  if start <= row + offset < end { @fit(row + offset, row) - now } else { -now }
 }
 
 // Each clear slip overlaps or touches one that's proposed, which may be a better way to mend it.

@@ -126,15 +126,10 @@ pub spec fn stretch_count(sources: [Size?], start: Int, end: Int) -> Int {
   stretch_count(sources, start, row) + if is_first { 1 } else { 0 }
 }
 
-// What a row gains from its new value. Emptying a row loses a good score, and doesn't mend a bad
-// one.
+// What a row gains from its new value. A row that's left empty scores 0.
 pub spec fn row_gain(sources: [Size?], row: Int, score: pure fn(Size, Size) -> Int) -> Int {
   if not (0 <= row < sources.size) { return 0 }
-  if sources[row] is some(source) {
-    score(source, row) - score(row, row)
-  } else {
-    -max(score(row, row), 0)
-  }
+  if sources[row] is some(source) { score(source, row) - score(row, row) } else { -score(row, row) }
 }
 
 pub spec fn slip_gain(

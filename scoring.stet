@@ -16,7 +16,3 @@ pub data Options {
   // one.
   confirmed: List<Int> = [],
 }
-
-// What a row scores once it's left empty. That's never more than it scores now, or else throwing
-// out values that fit badly would count as a repair.
-pub fn empty_score(own_score: Int) -> Int { min(own_score, 0) }

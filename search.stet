@@ -11,7 +11,7 @@ part proofs/search, proofs/path, proofs/best, proofs/overflow
 
 import ./ranking { Puzzle, Worth, puzzle_of, source_at }
 import ./rules { carries_on, has_plain_gaps, keeps_confirmed, keeps_order, keeps_within }
-import ./scoring { Options, empty_score }
+import ./scoring { Options }
 
 // A gap is a run of leave_empty or a run of set_aside, and never both. Together they would just
 // throw a value out of its row, which isn't a slip.
@@ -79,7 +79,7 @@ pub fn best_sources(
   sources
 }
 
-fn marked(row_count: Size, rows: [Int]) -> List<Bool> {
+pub fn marked(row_count: Size, rows: [Int]) -> List<Bool> {
   require rows.all(row => 0 <= row < row_count)
   claim never panics
   claim result.size == row_count
@@ -157,7 +157,6 @@ fn explore(
     invariant every paths in below { paths == Paths {} }
     invariant band.has_trails(trails, start + row, start)
 
-    own_score = score(start + row, start + row)
     proof row_is_begun(band, below, start + row)
     for offset in max(-reach, -row)..min(reach, size - row) + 1 {
       spec source = start + row + offset
@@ -183,7 +182,7 @@ fn explore(
       if row + offset < size {
         before = paths.best_after(if offset == 0 { change_back } else { new_stretch })
         trail.before_place = before.last_move
-        fit = if offset == 0 { own_score } else { score(start + row + offset, start + row) }
+        fit = score(start + row + offset, start + row)
         below[at].placed = before.merit.map(merit => merit.with_row(fit, offset != 0))
         prove worth_of(below[at].placed) == band.bests(start + row + 1, source + 1).placed
       }
@@ -191,8 +190,7 @@ fn explore(
       if offset > -reach {
         before = paths.best_to_leave_empty()
         trail.before_leave_empty = before.last_move
-        fit = empty_score(own_score)
-        below[at - 1].left_empty = before.merit.map(merit => merit.with_row(fit, true))
+        below[at - 1].left_empty = before.merit.map(merit => merit.with_row(0, true))
         prove worth_of(below[at - 1].left_empty) == band.bests(start + row + 1, source).left_empty
       }
 

@@ -7,6 +7,7 @@ import ./fences { fenced_sources }
 import ./preview { extra_cells, realigned }
 import ./proofs/clear_slip { best_finds_clear_slips }
 import ./proofs/margin { best_clears_margin, gain_of, row_gain_of }
+import ./proofs/negative { repairs_have_no_negative }
 import ./ranking { puzzle_of }
 import ./rules {
   block_score, cell_score, clears_margin, fills_holes, has_plain_gaps, keeps_within, is_faithful,
@@ -14,6 +15,7 @@ import ./rules {
   lists_slips, only_column, row_gain, slip_gain,
 }
 import ./scoring
+import ./search { marked }
 import ./slips { find_slips }
 
 pub type NonNegative = scoring.NonNegative
@@ -24,7 +26,11 @@ pub type Extra<Cell> = preview.Extra<Cell>
 pub type Slip = slips.Slip
 pub type Stretch = slips.Stretch
 
-pub type Problem = no_such_row(Int) | short_row(Size) | empty_block
+pub type Problem =
+  | no_such_row(Int)
+  | short_row(Size)
+  | empty_block
+  | negative_score(row: Size, source: Size)
 
 Problem is Shown {
   fn text(self) -> Text {
@@ -32,6 +38,7 @@ Problem is Shown {
       :no_such_row(row) => "row {row} is confirmed, but the table has no such row"
       :short_row(row) => "row {row} is too short to have the suspect columns"
       :empty_block => "the block has no columns"
+      :negative_score(row, source) => "the value in row {source} scores below 0 in row {row}"
     }
   }
 }
@@ -67,8 +74,9 @@ pub fn Repair.filled_with<Cell: Copy>(self, blank: Cell) -> List<List<Cell>> {
 }
 
 // Proposes a repair for one column. score(value, row) says how well a value fits the rest of a row.
-// Higher is better, and 0 is no better than an empty cell. The row is passed whole, so that its
-// columns keep their numbers, and the score should ignore the suspect one.
+// Higher is better, 0 is no better than an empty cell, and less than that is refused. The row is
+// passed whole, so that its columns keep their numbers, and the score should ignore the suspect
+// one.
 pub fn repair_column<Cell: Copy>(
   rows: [List<Cell>],
   column: Size,
@@ -77,12 +85,17 @@ pub fn repair_column<Cell: Copy>(
 ) -> Repair<Cell> fails Problem {
   spec puzzle =
     puzzle_of(rows.size, options, (source, row) => cell_score(rows, column, source, row, score))
+  spec is_well_formed =
+    rows.all(row => column < row.size) and options.confirmed.all(row => 0 <= row < rows.size)
 
-  claim succeeds
-    == (rows.all(row => column < row.size) and options.confirmed.all(row => 0 <= row < rows.size))
+  claim succeeds == (is_well_formed and not puzzle.has_negative())
   claim never fails :empty_block
   claim if fails :short_row(row) { is_first_short_row(row, rows, column + 1) }
   claim if fails :no_such_row(row) { is_stray_confirmed(row, options.confirmed, rows.size) }
+  claim if fails :negative_score(row, source) {
+    is_well_formed and puzzle.is_first_negative(source, row)
+  }
+
   claim if succeeds { is_faithful(result, rows, only_column(column), options) }
   claim if succeeds { puzzle.weighs_no_negative() }
   claim if succeeds {
@@ -116,14 +129,18 @@ pub fn repair_block<Cell: Copy>(
 ) -> Repair<Cell> fails Problem {
   spec puzzle =
     puzzle_of(rows.size, options, (source, row) => block_score(rows, block, source, row, score))
+  spec is_well_formed = block.start < block.end
+    and rows.all(row => block.end <= row.size)
+    and options.confirmed.all(row => 0 <= row < rows.size)
 
-  claim succeeds
-    == (block.start < block.end
-      and rows.all(row => block.end <= row.size)
-      and options.confirmed.all(row => 0 <= row < rows.size))
+  claim succeeds == (is_well_formed and not puzzle.has_negative())
   claim if fails :empty_block { block.end <= block.start }
   claim if fails :short_row(row) { is_first_short_row(row, rows, block.end) }
   claim if fails :no_such_row(row) { is_stray_confirmed(row, options.confirmed, rows.size) }
+  claim if fails :negative_score(row, source) {
+    is_well_formed and puzzle.is_first_negative(source, row)
+  }
+
   claim if succeeds { is_faithful(result, rows, block, options) }
   claim if succeeds { puzzle.weighs_no_negative() }
   claim if succeeds {
@@ -161,15 +178,20 @@ pub fn repair_block<Cell: Copy>(
 }
 
 // Aligns a column with its rows, wherever they're kept. score(source, row) says how well the value
-// that's now in row `source` fits the rest of `row`. Higher is better, and 0 is no better than an
-// empty cell.
+// that's now in row `source` fits the rest of `row`. Higher is better, 0 is no better than an
+// empty cell, and less than that is refused.
 pub fn align(row_count: Size, options: Options, score: pure fn(Size, Size) -> Int) -> Alignment
     fails Problem {
   spec puzzle = puzzle_of(row_count, options, score)
+  spec is_well_formed = options.confirmed.all(row => 0 <= row < row_count)
 
-  claim fails == options.confirmed.any(row => row < 0 or row >= row_count)
+  claim succeeds == (is_well_formed and not puzzle.has_negative())
   claim never fails :empty_block, not fails :short_row(_)
   claim if fails :no_such_row(row) { is_stray_confirmed(row, options.confirmed, row_count) }
+  claim if fails :negative_score(row, source) {
+    is_well_formed and puzzle.is_first_negative(source, row)
+  }
+
   claim if succeeds {
     result.sources.size == row_count and keeps_order(result.sources, 0, row_count)
   }
@@ -196,6 +218,9 @@ pub fn align(row_count: Size, options: Options, score: pure fn(Size, Size) -> In
     if not (0 <= row < row_count) { fail Problem.no_such_row(row) }
   }
 
+  refuse_negative_scores(row_count, options, score)
+  proof repairs_have_no_negative(puzzle)
+
   sources = fenced_sources(row_count, options, score)
   missing = empty_rows(sources)
   extra = unplaced_values(sources)
@@ -217,6 +242,48 @@ pub fn align(row_count: Size, options: Options, score: pure fn(Size, Size) -> In
   }
 
   Alignment { slips: found, sources, missing, extra }
+}
+
+// An empty row scores 0, so with a score below that it would pay to move right values, just to
+// empty a row. Counting it as 0 would quietly find nothing with a score that's never positive.
+fn refuse_negative_scores(row_count: Size, options: Options, score: pure fn(Size, Size) -> Int)
+    fails Problem {
+  spec puzzle = puzzle_of(row_count, options, score)
+
+  require options.confirmed.all(row => 0 <= row < row_count)
+  claim fails == puzzle.has_negative()
+  claim if fails {
+    fails :negative_score(row, source) and puzzle.is_first_negative(source, row)
+  }
+
+  is_confirmed = marked(row_count, options.confirmed)
+
+  // The row below the last confirmed one. No value from above it may come this far.
+  var start: Size = 0
+  for row in 0..row_count {
+    invariant start <= row and (start == 0 or is_confirmed[start - 1])
+    invariant every above in start..row { not is_confirmed[above] }
+    invariant every above in 0..row {
+      every source in 0..row_count { not puzzle.is_negative(source, above) }
+    }
+
+    if is_confirmed[row] {
+      start = row + 1
+      continue
+    }
+
+    for source in max(start, row - options.max_offset)..row_count {
+      invariant every above in start..source { not is_confirmed[above] }
+      invariant every above in 0..source { not puzzle.is_negative(above, row) }
+
+      if is_confirmed[source] or source - row > options.max_offset { break }
+      prove puzzle.may_go(source, row)
+      if score(source, row) < 0 {
+        prove puzzle.is_negative(source, row)
+        fail Problem.negative_score(row, source)
+      }
+    }
+  }
 }
 
 fn empty_rows(sources: [Size?]) -> List<Size> {

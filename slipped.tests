@@ -13,8 +13,8 @@ fn align_letters(
 }
 
 // The repaired column, with _ for a missing cell.
-fn repaired(wanted: Str, column: Str, options: Options = usual, mismatch: Int = 0) -> Text {
-  sources = align_letters(wanted, column, options, mismatch).sources
+fn repaired(wanted: Str, column: Str, options: Options = usual) -> Text {
+  sources = align_letters(wanted, column, options).sources
   sources.map(source => if source is some(at) { "{Char(column[at])}" } else { "_" }).join("")
 }
 
@@ -45,11 +45,16 @@ expect repaired("abcdefghij", "acdef?ghij") == "a_cdefghij"
 expect repaired("abcdefghij", "acdeghij..") == "a_cde_ghij"
 expect repaired("abcdefghijk", "acde??fghij") == "a_cdefghij_"
 
-test "a wrong value isn't a slip, even if it's free to move and scores far below nothing" {
+test "a wrong value isn't a slip, even if it's free to move" {
   free = Options { ..usual, change_cost: 0 }
-  mismatch = each(0, -1000)
-  expect repaired("abcdef", "ab?def", free, mismatch) == "ab?def"
-  expect repaired("abcdefghij", "a????????j", free, mismatch) == "a????????j"
+  expect repaired("abcdef", "ab?def", free) == "ab?def"
+  expect repaired("abcdefghij", "a????????j", free) == "a????????j"
+}
+
+test "a score below 0 is refused, however far below it is" {
+  mismatch = each(-1, -1000, Int.min_value())
+  expect align_letters("abcdef", "ab?def", usual, mismatch) fails :negative_score(0, 1)
+  expect align_letters("abcdefghij", "a????????j", usual, mismatch) fails :negative_score(0, 1)
 }
 
 test "a change of offset is charged once, whatever its size" {
@@ -91,13 +96,8 @@ test "a column that slips again has two stretches in one slip" {
 }
 
 test "the largest scores don't overflow" {
-  found = align(4, usual, (source, row) => if source == row - 1 {
-    Int.max_value()
-  } else {
-    Int.min_value()
-  })
-
-  expect found.slips.map(slip => slip.gain) == [3 * (i128(Int.max_value()) - Int.min_value()) - 5]
+  found = align(4, usual, (source, row) => if source == row - 1 { Int.max_value() } else { 0 })
+  expect found.slips.map(slip => slip.gain) == [3 * i128(Int.max_value()) - 5]
 }
 
 test "a slip that gains exactly the margin is proposed, and one that gains less isn't" {

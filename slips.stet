@@ -1,7 +1,7 @@
 // Describes a realignment as the slips that it undoes, and what each is worth.
 
 import ./rules { is_slip, lists_slips, lists_stretches, row_gain, slip_gain, stretch_count }
-import ./scoring { Options, empty_score }
+import ./scoring { Options }
 
 // Rows start..end, whose values have all slipped by the same amount. The value for each row is now
 // at row + offset, so the offset is negative if they slipped up, and positive if they slipped down.
@@ -108,7 +108,7 @@ fn improvement(
   var total: i128 = 0
   for row in start..end {
     before = score(row, row)
-    after = if sources[row] is some(source) { score(source, row) } else { empty_score(before) }
+    after = if sources[row] is some(source) { score(source, row) } else { 0 }
     total += i128(after) - before
   }
 

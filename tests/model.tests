@@ -95,7 +95,7 @@ fn Puzzle.worth(self, pairs: [Pair]) -> Worth {
   var gain = 0, stretches = 0, offset = 0
   for row, scores in @scores {
     after = pairs.first_where(pair => pair.row == row).map(pair => scores[pair.source])
-    gain += (after else min(scores[row], 0)) - scores[row]
+    gain += (after else 0) - scores[row]
   }
 
   for pair in pairs {
@@ -150,7 +150,7 @@ fn Puzzle.linked(self, rank: (Int, Int, Int), last: Pair, pair: Pair) -> (Int, I
   var net = rank.0
   for row in last.row + 1..pair.row {
     if @options.confirmed.has(row) { return none }
-    net -= max(@scores[row][row], 0)
+    net -= @scores[row][row]
   }
 
   if pair.row == @scores.size { return (net, rank.1, rank.2) }
@@ -164,8 +164,35 @@ fn Puzzle.linked(self, rank: (Int, Int, Int), last: Pair, pair: Pair) -> (Int, I
   (net, rank.1 + Int(is_change and is_moved), rank.2 + Int(not is_moved))
 }
 
+fn Puzzle.may_go(self, source: Int, row: Int) -> Bool {
+  (source - row).abs() <= @options.max_offset
+    and not @options.confirmed.any(fixed => source <= fixed <= row or row <= fixed <= source)
+}
+
+// Each value that scores below 0 in a row where it may go, in order of row and then of value.
+fn Puzzle.negatives(self) -> List<Pair> {
+  var pairs = List<Pair>()
+  for row, scores in @scores {
+    for source, score in scores {
+      if score < 0 and @may_go(source, row) { pairs.push(Pair { row, source }) }
+    }
+  }
+
+  pairs
+}
+
+// The scores that don't matter stay below 0.
+fn Puzzle.stopped_at_zero(self) -> Puzzle {
+  var scores = copy @scores
+  for pair in @negatives() { scores[pair.row][pair.source] = 0 }
+  Puzzle { scores, options: @options }
+}
+
 fn Puzzle.aligned(self) -> Alignment {
-  align(@scores.size, @options, (source, row) => @scores[row][source])
+  align(@scores.size, @options, (source, row) => {
+    if not @may_go(source, row) { panic("the value in row {source} may not go in row {row}") }
+    @scores[row][source]
+  })
 }
 
 fn Puzzle.expect_none_better(self, found: Alignment) {
@@ -217,8 +244,17 @@ fn expect_best_repair(puzzle: Puzzle) {
   expect found.slips.sum(slip => slip.gain) == puzzle.worth(pairs).gain
 }
 
+// A puzzle that's refused is tried again without the scores that it's refused for.
+fn expect_right_answer(puzzle: Puzzle) {
+  if puzzle.negatives().first() is some(pair) {
+    expect puzzle.aligned() fails :negative_score(pair.row, pair.source)
+  }
+
+  expect_best_repair(puzzle.stopped_at_zero())
+}
+
 test "no repair of a small table is better" (size: RowCount, seed: u64) {
-  expect_best_repair(random_puzzle(size, seed))
+  expect_right_answer(random_puzzle(size, seed))
 }
 
 test "nor of any three rows whose values either fit or don't" {
@@ -233,14 +269,22 @@ test "nor of any three rows whose values either fit or don't" {
 }
 
 test "nor of a long column with repeated values, negative scores and confirmed rows" (seed: u64) {
-  expect_best_repair(damaged_puzzle(80, seed))
+  expect_right_answer(damaged_puzzle(80, seed))
 }
 
 test "most of those columns are worth repairing, so that isn't an empty test" {
-  puzzles = List.filled_by(20, seed => damaged_puzzle(80, u64(seed)))
+  puzzles = List.filled_by(20, seed => damaged_puzzle(80, u64(seed)).stopped_at_zero())
   expect puzzles.count(puzzle => puzzle.best_rank().1 > 1) > 10
 }
 
 test "no repair of a long table whose scores are all noise is better" (seed: u64) {
-  expect_best_repair(random_puzzle(40, seed))
+  expect_right_answer(random_puzzle(40, seed))
+}
+
+test "a few scores below 0 are refused just if they matter, wherever they are" (seed: u64) {
+  var rng = random.new(seed)
+  size = 1 + rng.below(10)
+  var scores = List.filled(size, List.filled(size, 1))
+  for _ in 0..1 + rng.below(4) { scores[rng.below(size)][rng.below(size)] = -1 }
+  expect_right_answer(Puzzle { ..random_puzzle(size, seed), scores })
 }

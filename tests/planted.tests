@@ -33,26 +33,36 @@ test "cells that were deleted or inserted are found exactly" (seed: u64) {
     next += 1
   }
 
-  // Neither a penalty for a misfit nor confirming rows that are right should change the answer.
-  misfit = each(0, -7)
+  // Confirming rows that are right shouldn't change the answer.
   right_rows = List<Int>.filled_by(size, row => row).filter(row => column[row] == row)
   confirmed = if each(false, true) { right_rows } else { [] }
-  found = align(size, Options { ..options, confirmed }, (source, row) => {
-    if column[source] == row { 10 } else { misfit }
-  })
+  terms = Options { ..options, confirmed }
+  found = align(size, terms, (source, row) => if column[source] == row { 10 } else { 0 })
 
   for row, source in found.sources { expect source == column.find(row) }
   expect found.missing == deleted + List<Size>.filled_by(max(size - next, 0), i => next + i)
   expect found.extra == List<Size>.filled_by(size, row => row).filter(row => column[row] == junk)
+
+  // A penalty for a wrong value is refused.
+  expect align(size, terms, (source, row) => if column[source] == row {
+    10
+  } else {
+    -7
+  }) fails :negative_score(_, _)
 }
 
-test "near misses don't move the hole, so long as no score is below 0" (seed: u64) {
+test "near misses don't move the hole, and are refused if they score below 0" (seed: u64) {
   var rng = random.new(seed)
   wanted = List.filled_by(size, row => 20 * row + rng.below(20))
   deleted = rng.below(size - 20)
   column = wanted[..deleted] + wanted[deleted + 1..] + [junk]
   found = align(size, options, (source, row) => max(10 - (column[source] - wanted[row]).abs(), 0))
   expect found.missing == [deleted] and found.extra == [size - 1]
+  expect align(
+    size,
+    options,
+    (source, row) => 10 - (column[source] - wanted[row]).abs(),
+  ) fails :negative_score(0, _)
 }
 
 // Adds a slip that ends back in line, with a stretch of each of these lengths.

@@ -95,4 +95,6 @@ test "each problem says what's wrong, and where" {
   expect "{Problem.no_such_row(-1)}" == "row -1 is confirmed, but the table has no such row"
   expect "{Problem.short_row(2)}" == "row 2 is too short to have the suspect columns"
   expect "{Problem.empty_block}" == "the block has no columns"
+  expect "{Problem.negative_score(row: 0, source: 1)}"
+    == "the value in row 1 scores below 0 in row 0"
 }
