@@ -1,22 +1,5 @@
 # Notes
 
-## Open questions
-- **May two doubtful slips be proposed as one?** Here they are, if one shift over both gains the
-  margin, as rule 8 requires. That moves the right rows between them: with fits of 10 and a margin
-  of 1,000, two slips of 70 rows take the 20 right rows between them along. The alternative is to
-  propose nothing there, and so to miss some long slips in noisy tables.
-- **Should a caller be told when `max_offset` was too small?** Here they aren't. After three
-  deletions with a `max_offset` of 2, the rows below the third are moved by 2 and are still wrong.
-  The alternative is to fail, or to mark each stretch whose offset is at the limit.
-- **Should a short last row be accepted?** Deleting a cell of the last column leaves one, if the
-  file drops trailing blanks. Here the call fails with `short_row`, and the caller has to pad it.
-  The alternative is to treat the row as having no value.
-- **Does the margin apply to the whole repair, or to each shift?** Here it's each shift, so that one
-  clear slip can't carry a doubtful one in with it. Stretches with no unmoved row between them can
-  only be applied together, so they're judged together, and need one margin each.
-- **Should the package work out which column slipped?** Here the caller names the suspect, since a
-  score is written for one column. To try several, call it once for each.
-
 ## Rules that must always hold
 1. My column's values stay in their order, and none is made up or used twice.
 2. No value vanishes. Each one is either placed in a row or listed as extra.
@@ -33,7 +16,15 @@
     reason.
 
 ## Other rules
+- The caller names the suspect column. To try several, call once for each.
+- The margin applies to each shift, so one clear slip can't carry a doubtful one in with it.
+  Stretches with no unmoved row between them are judged together, and need one margin each.
 - A gain of exactly the margin is enough.
+- Two doubtful slips may be proposed as one, if one shift over both gains the margin. That moves the
+  right rows between them.
+- A `max_offset` that's too small isn't a failure. Values that are further out stay wrong, and may
+  be moved by the wrong offset.
+- A short last row is refused like any other, since padding it would invent a value.
 - A slip that gains its margins doesn't run on past where it would stop with a margin of 1. So only
   `change_cost` decides whether the right rows between it and the next slip stay put.
 - If the hole could equally be in any of several rows, as among repeated values, the repair that

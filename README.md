@@ -56,6 +56,9 @@ A call fails with the first `Problem` that applies:
 | `no_such_row(row)` | This row is confirmed, but doesn't exist. |
 | `negative_score(row, source)` | A value scores below 0 in a row where it may go. `row` is the topmost such row, and `source` is the present row of the topmost such value for it. |
 
+If your file drops trailing blanks, deleting a cell of the last column leaves the last row short.
+**Pad that row with your blank** before you call, since the package won't invent a value.
+
 **The score** is an Int, and higher is better. Make it positive for a value that fits, and 0 for one
 that's no better than an empty cell. The row is passed whole, so ignore its suspect columns.
 

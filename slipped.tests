@@ -120,6 +120,11 @@ test "a clear slip doesn't run on over right rows to reach a doubtful one" {
   expect repaired("abcdefghijklmnop", "acdefgh?ijlmn?op", strict) == "a_cdefghijlmn?op"
 }
 
+test "two doubtful slips may be proposed as one, over the right rows between them" {
+  expect repaired("abcdefghijkl", "acde?fgijkl.") == "a_cdefg_ijkl"
+  expect repaired("abcdefghijkl", "acde?fgijkl.", Options { ..usual, margin: 40 }) == "a_cde?fgijkl"
+}
+
 test "a second stretch has to earn its own margin" {
   expect repaired("abcdefghij", "acdefghj..", Options { ..usual, margin: 5 }) == "a_cdefgh_j"
   expect repaired("abcdefghij", "acdefghj..", Options { ..usual, margin: 6 }) == "a_cdefghj."

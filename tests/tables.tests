@@ -98,3 +98,11 @@ test "each problem says what's wrong, and where" {
   expect "{Problem.negative_score(row: 0, source: 1)}"
     == "the value in row 1 scores below 0 in row 0"
 }
+
+test "a short last row is refused, and is repaired once the caller pads it" {
+  expect repair_column(table_of(["a,b1", "b,c1", "c"]), 1, options, (_, _) => 0) fails :short_row(2)
+
+  padded = table_of(["a,b1", "b,c1", "c,"])
+  repair = repair_column(padded, 1, options, (value, row) => fit(value, row))
+  expect repair.filled_with("?") == table_of(["a,?", "b,b1", "c,c1"])
+}
