@@ -14,6 +14,8 @@
     me the right reason and row.
 11. I never get a repair that was chosen with a score below 0, and I'm refused only for a true
     reason.
+12. After a repair, each row that I didn't confirm either has a value that scores above 0, or is
+    listed as missing or as a misfit, and it's just one of the three.
 
 ## Other rules
 - The caller names the suspect column. To try several, call once for each.
@@ -30,7 +32,8 @@
 - If the hole could equally be in any of several rows, as among repeated values, the repair that
   changes the fewest rows is proposed.
 - A change of offset either leaves rows empty or sets values aside, and never both. So a value that's
-  simply wrong isn't reported: it stays in its row, or moves along with its stretch.
+  simply wrong isn't extra: it stays in its row, or moves along with its stretch. It's a misfit if
+  it scores 0 there.
 - The preview has as many rows as the table, and a blank is a value like any other. So the blank that
   a deletion leaves at the bottom is listed as extra, and a last row that an insertion added is
   listed as missing its value.

@@ -68,7 +68,7 @@ confirmed row lies between them. No other score matters, so a confirmed header m
 
 | Option | Meaning |
 |-|-|
-| `max_offset` | How many rows out of place a value may be. Slips add up, so three deletions need 3. Values that are further out won't be put right, and may be moved by the wrong offset with no warning. |
+| `max_offset` | How many rows out of place a value may be. Slips add up, so three deletions need 3. Values that are further out won't be put right, and may be moved by the wrong offset. That isn't a failure, so look at `misfits`. |
 | `change_cost` | The charge for each change of offset, whatever its size, including the change back to 0. |
 | `margin` | What a slip's repair must gain for each of its stretches, after those charges. It's at least 1. |
 | `confirmed` | Rows that keep their values, such as a header. No value crosses one. This is optional. |
@@ -83,8 +83,12 @@ the margin may be proposed as one, which also moves the right rows between them.
 | `slips` | Each run of rows that change, with its `gain` and its `stretches`. A stretch's `offset` is negative if its values slipped up. A slip can be repaired without the others. If there are none, nothing moves. |
 | `missing` | The rows that are left without a value. |
 | `extra` | The values that are left without a row, each with its `row` and `cells`. `align` gives just the rows. |
+| `misfits` | The rows whose value scores 0 there after the repair, whether it moved or not, from the top down. Confirmed and missing rows are never listed. It's given even if there are no slips, and has no effect on the repair. |
 | `sources` | For each row, the row that its value comes from, or none. |
 | `preview` | The repaired table, with none for a missing cell. `filled_with(blank)` fills those in. `align` has no preview. |
+
+**A long run of misfits may mean that `max_offset` is too small,** and that the repair is only half
+done. Raise it and call again.
 
 Time and memory grow with rows × `max_offset`. A search scores up to 2 × `max_offset` + 1 values
 for each row, and keeps 3 bytes for each. A call checks those scores once and then searches twice, or a
@@ -106,6 +110,8 @@ These are proved for tables of any length, and for a score that could give any a
   touches that run.
 - The slips, stretches and missing rows are just those in `sources`, and each slip's `gain` is the
   change in its rows' scores, less its charges.
+- The misfits are just the unconfirmed rows whose value scores 0 after the repair. Each unconfirmed
+  row has a value that scores above 0, is missing or is a misfit, and just one of the three.
 - The preview has each value where `sources` says, and the other columns are unchanged.
   `filled_with` gives that same table, with your blank in just the holes.
 - A call fails for just the four reasons above. Its `Problem` is one that applies, and names the

@@ -1,6 +1,7 @@
 // The terms that the claims are written in. They're never compiled, and share nothing with the
 // code.
 
+import ./ranking { Puzzle, source_at }
 import ./slipped { Block, Extra, Options, Repair, Slip, Stretch }
 
 // Each value comes from one of the rows start..end, and from below the values that are placed
@@ -36,6 +37,35 @@ pub spec fn lists_extra(extra: [Size], sources: [Size?]) -> Bool {
   is_rising(extra)
     and (every value in extra { value < sources.size and not sources.has(value) })
     and every value in 0..sources.size { sources.has(value) or extra.has(value) }
+}
+
+// The list has just the unconfirmed rows whose values score 0 after the repair, once each.
+pub spec fn lists_misfits(misfits: [Size], sources: [Size?], puzzle: Puzzle) -> Bool {
+  is_rising(misfits)
+    and (every row in misfits { row < sources.size and is_misfit(row, sources, puzzle) })
+    and every row in 0..sources.size {
+      if is_misfit(row, sources, puzzle) { misfits.has(row) }
+    }
+}
+
+spec fn is_misfit(row: Int, sources: [Size?], puzzle: Puzzle) -> Bool {
+  not puzzle.options.confirmed.has(row)
+    and source_at(sources, row) is some(source)
+    and puzzle.fit(source, row) == 0
+}
+
+// Each unconfirmed row has a value that scores above 0, is missing or is a misfit, and just one.
+pub spec fn accounts_for_rows(
+  missing: [Size],
+  misfits: [Size],
+  sources: [Size?],
+  puzzle: Puzzle,
+) -> Bool {
+  every row, source in sources {
+    fits = source is some(value) and puzzle.fit(value, row) > 0
+    puzzle.options.confirmed.has(row)
+      or Int(fits) + Int(missing.has(row)) + Int(misfits.has(row)) == 1
+  }
 }
 
 pub spec fn keeps_confirmed(sources: [Size?], confirmed: [Int]) -> Bool {

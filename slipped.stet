@@ -10,9 +10,10 @@ import ./proofs/margin { best_clears_margin, gain_of, row_gain_of }
 import ./proofs/negative { repairs_have_no_negative }
 import ./ranking { puzzle_of }
 import ./rules {
-  block_score, cell_score, clears_margin, fills_holes, has_plain_gaps, keeps_within, is_faithful,
-  is_first_short_row, is_stray_confirmed, keeps_confirmed, keeps_order, lists_extra, lists_missing,
-  lists_slips, only_column, row_gain, slip_gain,
+  accounts_for_rows, lists_misfits, block_score, cell_score, clears_margin, fills_holes,
+  has_plain_gaps, keeps_within, is_faithful, is_first_short_row, is_stray_confirmed,
+  keeps_confirmed, keeps_order, lists_extra, lists_missing, lists_slips, only_column, row_gain,
+  slip_gain,
 }
 import ./scoring
 import ./search { marked }
@@ -53,13 +54,16 @@ pub data Alignment {
   missing: List<Size>,
   // The values that get no row, from the top down.
   extra: List<Size>,
+  // The unconfirmed rows whose values score 0 after the repair, from the top down.
+  misfits: List<Size>,
 }
 
-// A proposal for a table. Its slips, sources and missing rows are as in an Alignment.
+// A proposal for a table. Its slips, sources, missing rows and misfits are as in an Alignment.
 pub data Repair<Cell> {
   slips: List<Slip>,
   sources: List<Size?>,
   missing: List<Size>,
+  misfits: List<Size>,
   // The values that the preview has no place for, from the top down.
   extra: List<Extra<Cell>>,
   // The repaired table, with none for each missing cell.
@@ -98,6 +102,11 @@ pub fn repair_column<Cell: Copy>(
 
   claim if succeeds { is_faithful(result, rows, only_column(column), options) }
   claim if succeeds { puzzle.weighs_no_negative() }
+  claim if succeeds { lists_misfits(result.misfits, result.sources, puzzle) }
+  claim if succeeds {
+    accounts_for_rows(result.missing, result.misfits, result.sources, puzzle)
+  }
+
   claim if succeeds {
     puzzle.is_best_fenced(result.sources) and puzzle.finds_clear_slips(result.slips)
   }
@@ -143,6 +152,11 @@ pub fn repair_block<Cell: Copy>(
 
   claim if succeeds { is_faithful(result, rows, block, options) }
   claim if succeeds { puzzle.weighs_no_negative() }
+  claim if succeeds { lists_misfits(result.misfits, result.sources, puzzle) }
+  claim if succeeds {
+    accounts_for_rows(result.missing, result.misfits, result.sources, puzzle)
+  }
+
   claim if succeeds {
     puzzle.is_best_fenced(result.sources) and puzzle.finds_clear_slips(result.slips)
   }
@@ -174,6 +188,7 @@ pub fn repair_block<Cell: Copy>(
     slips: found.slips,
     sources: found.sources,
     missing: found.missing,
+    misfits: found.misfits,
   }
 }
 
@@ -202,6 +217,11 @@ pub fn align(row_count: Size, options: Options, score: pure fn(Size, Size) -> In
   claim if succeeds { keeps_within(result.sources, options.max_offset) }
   claim if succeeds { has_plain_gaps(result.sources) }
   claim if succeeds { puzzle.weighs_no_negative() }
+  claim if succeeds { lists_misfits(result.misfits, result.sources, puzzle) }
+  claim if succeeds {
+    accounts_for_rows(result.missing, result.misfits, result.sources, puzzle)
+  }
+
   claim if succeeds {
     puzzle.is_best_fenced(result.sources) and puzzle.finds_clear_slips(result.slips)
   }
@@ -224,6 +244,7 @@ pub fn align(row_count: Size, options: Options, score: pure fn(Size, Size) -> In
   sources = fenced_sources(row_count, options, score)
   missing = empty_rows(sources)
   extra = unplaced_values(sources)
+  misfits = misfit_rows(sources, options, score)
   found = find_slips(sources, options, score)
   proof {
     prove every slip in found {
@@ -241,7 +262,7 @@ pub fn align(row_count: Size, options: Options, score: pure fn(Size, Size) -> In
     best_finds_clear_slips(puzzle, sources, found)
   }
 
-  Alignment { slips: found, sources, missing, extra }
+  Alignment { slips: found, sources, missing, extra, misfits }
 }
 
 // An empty row scores 0, so with a score below that it would pay to move right values, just to
@@ -293,6 +314,24 @@ fn empty_rows(sources: [Size?]) -> List<Size> {
   var rows = List<Size>()
   for row, source in sources {
     if source is none { rows.push(row) }
+  }
+
+  rows
+}
+
+fn misfit_rows(
+  sources: [Size?],
+  options: Options,
+  score: pure fn(Size, Size) -> Int,
+) -> List<Size> {
+  require options.confirmed.all(row => 0 <= row < sources.size)
+  require sources.all(source => (source else 0) < sources.size)
+  claim lists_misfits(result, sources, puzzle_of(sources.size, options, score))
+
+  is_confirmed = marked(sources.size, options.confirmed)
+  var rows = List<Size>()
+  for row, source in sources {
+    if not is_confirmed[row] and source is some(value) and score(value, row) == 0 { rows.push(row) }
   }
 
   rows

@@ -150,3 +150,38 @@ test "a confirmed row has to exist" {
   row = each(-1, 3)
   expect align_letters("abc", "abc", Options { ..usual, confirmed: [row] }) fails :no_such_row(row)
 }
+
+const modest = Options { max_offset: 2, change_cost: 5, margin: 10 }
+
+test "the rows that max_offset leaves wrong are misfits" {
+  wanted = "abcdefghijklmnop"
+  column = "acdeghiklmnop..."
+  found = align_letters(wanted, column, modest)
+  expect repaired(wanted, column, modest) == "a_cde_ghiklmnop."
+  expect found.missing == [1, 5] and found.misfits == [9, 10, 11, 12, 13, 14, 15]
+
+  enough = Options { ..modest, max_offset: 3 }
+  expect repaired(wanted, column, enough) == "a_cde_ghi_klmnop"
+  expect align_letters(wanted, column, enough).misfits.is_empty()
+}
+
+test "misfits are listed when there are no slips, except for confirmed rows" {
+  found = align_letters("abcdefgh", "aefgh...", modest)
+  expect found.slips.is_empty() and found.misfits == [1, 2, 3, 4, 5, 6, 7]
+
+  confirmed = Options { ..modest, confirmed: [7] }
+  expect align_letters("abcdefgh", "aefgh...", confirmed).misfits == [1, 2, 3, 4, 5, 6]
+}
+
+test "the right rows that two doubtful slips take along are misfits" {
+  wanted = "abcdefghijklm"
+  column = "acde?fgijk?lm"
+  strict = Options { ..modest, margin: 30 }
+  found = align_letters(wanted, column, strict)
+  expect repaired(wanted, column, strict) == "a_cde?fgijklm"
+  expect found.missing == [1] and found.misfits == [5, 6, 7]
+
+  lenient = Options { ..modest, margin: 20 }
+  expect repaired(wanted, column, lenient) == "a_cdefg_ijklm"
+  expect align_letters(wanted, column, lenient).misfits.is_empty()
+}

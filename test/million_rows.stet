@@ -23,6 +23,7 @@ fn main() -> u8 {
   is_repaired = repair.preview.all(row => row[1] is none or row[1] == row[0])
     and repair.missing == List<Size>.filled_by(size / 1000, i => 1000 * i + 100)
     and repair.extra.map(extra => extra.row) == repair.missing.map(row => row + 500)
+    and repair.misfits.is_empty()
 
   if is_repaired { 0 } else { 1 }
 }

@@ -229,6 +229,10 @@ fn expect_best_repair(puzzle: Puzzle) {
   fenced = Options { ..options, confirmed: options.confirmed + fences }
   Puzzle { ..puzzle, options: fenced }.expect_none_better(found)
 
+  placed = pairs.filter(pair => not options.confirmed.has(pair.row))
+  misfits = placed.filter(pair => puzzle.scores[pair.row][pair.source] == 0)
+  expect found.misfits.map(row => Int(row)) == misfits.map(pair => pair.row)
+
   // Each slip is a repair in its own right, and is worth what it says.
   for slip in found.slips {
     alone = pairs_of(List<Size?>.filled_by(size, row => {

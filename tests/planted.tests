@@ -117,6 +117,22 @@ test "whatever the margin, the slips that gain it are mended, and no other row i
   for row, source in found.sources { expect source == wanted[row] }
 }
 
+test "every row that a small max_offset leaves with a wrong value is a misfit" (seed: u64) {
+  var rng = random.new(seed)
+  var column = List<Int>.filled_by(2000, row => row)
+  for i in reverse 0..8 { column.remove(200 * i + rng.below(100)) }
+  column.grow_to(2000, junk)
+
+  found = align(2000, Options { ..options, max_offset: 5 }, (source, row) => {
+    if column[source] == row { 10 } else { 0 }
+  })
+
+  wrong = List<Size>
+    .filled_by(2000, row => row)
+    .filter(row => found.sources[row] is some(source) and column[source] != row)
+  expect found.misfits == wrong and wrong.size > 700
+}
+
 test "scattered typos don't look like a slip" (seed: u64) {
   var rng = random.new(seed)
   column = List.filled_by(size, row => if row % 4 == 0 { row + rng.below(21) - 10 } else { row })

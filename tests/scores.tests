@@ -45,11 +45,12 @@ test "once the score stops at 0, the hole is in the right row" {
   expect repair.filled_with("_") == numbers("100,_,300,400,500,600")
   expect repair.slips.map(slip => slip.gain) == [35]
   expect repair.missing == [1] and repair.extra == [Extra<Text> { row: 5, cells: [""] }]
+  expect repair.misfits.is_empty()
 }
 
-test "once the score stops at 0, the typo isn't a slip" {
+test "once the score stops at 0, the typo is a misfit and not a slip" {
   repair = repair_stopped_at_zero(mistyped)
-  expect repair.slips.is_empty()
+  expect repair.slips.is_empty() and repair.misfits == [2]
 }
 
 test "a block is refused in the same way" {
@@ -71,7 +72,7 @@ fn align_four(max_offset: Size, confirmed: List<Int> = []) -> Alignment {
 
 test "a score only matters within max_offset" {
   found = align_four(2)
-  expect found.slips.is_empty()
+  expect found.slips.is_empty() and found.misfits.is_empty()
   expect align_four(each(3, Size.largest())) fails :negative_score(row: 0, source: 3)
 }
 
@@ -85,7 +86,7 @@ test "a confirmed header may score anything" {
     if value == "found" or row[0] == "wanted" { -99 } else { nearness(value, row) }
   })
 
-  expect repair.slips.is_empty()
+  expect repair.slips.is_empty() and repair.misfits.is_empty()
 }
 
 test "the other problems come first" {

@@ -106,3 +106,15 @@ test "a short last row is refused, and is repaired once the caller pads it" {
   repair = repair_column(padded, 1, options, (value, row) => fit(value, row))
   expect repair.filled_with("?") == table_of(["a,?", "b,b1", "c,c1"])
 }
+
+test "a block's misfits are judged by the cells that it has after the repair" {
+  rows = table_of(["a,b1,b2", "b,c1,c2", "c,x1,x2", "d,e1,e2", "e,,"])
+  repair =
+    repair_block(rows, Block { start: 1, end: 3 }, options, (cells, row) => fit(cells[1], row))
+  expect repair.missing == [0] and repair.misfits == [3]
+}
+
+test "a blank is a misfit just if it scores 0" {
+  rows = table_of(["a,a1", "b,", ","])
+  expect repair_column(rows, 1, options, (value, row) => fit(value, row)).misfits == [1]
+}
