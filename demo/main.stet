@@ -1,5 +1,5 @@
 // Someone deleted Ben's postal code, and the ones below it moved up. Further down, someone added
-// one, which pushed the rest back into line.
+// one, which pushed the rest back into line. Ida's code is just mistyped.
 
 import csv
 import slipped { Options, Repair, repair_column }
@@ -15,6 +15,7 @@ const customers = """
   Finn,99999,Bremen
   Gina,01067,Dresden
   Hugo,10117,Berlin
+  Ida,02095,Hamburg
   """
 
 const code_column = 1
@@ -49,6 +50,8 @@ fn print_findings(repair: Repair<Text>) {
   for extra in repair.extra {
     Console.print("{extra.cells[0]}, in row {extra.row}, is extra.")
   }
+
+  for row in repair.misfits { Console.print("Row {row}'s code still doesn't fit.") }
 }
 
 fn main() {

@@ -1,6 +1,6 @@
 import system { FakeLog, FakeStdout }
 
-test "the demo finds Ben's missing code and the extra one" {
+test "the demo finds Ben's missing code, the extra one and Ida's misfit" {
   var stdout = FakeStdout.new()
   code = with Console = edit stdout, Log = FakeLog.new() { main() }
   expect code == 0
@@ -9,6 +9,7 @@ test "the demo finds Ben's missing code and the extra one" {
     "The codes for rows 3 to 6 slipped up by 1.",
     "Row 2's code is missing.",
     "99999, in row 6, is extra.",
+    "Row 9's code still doesn't fit.",
     "",
     "name  postal code  town",
     "Ada   10115        Berlin",
@@ -19,5 +20,6 @@ test "the demo finds Ben's missing code and the extra one" {
     "Finn  28195        Bremen",
     "Gina  01067        Dresden",
     "Hugo  10117        Berlin",
+    "Ida   02095        Hamburg",
   ]
 }
