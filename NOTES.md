@@ -27,8 +27,11 @@
 - A `max_offset` that's too small isn't a failure. Values that are further out stay wrong, and may
   be moved by the wrong offset.
 - A short last row is refused like any other, since padding it would invent a value.
-- A slip that gains its margins doesn't run on past where it would stop with a margin of 1. So only
-  `change_cost` decides whether the right rows between it and the next slip stay put.
+- If a slip has one stretch with a margin of 1, and gains the real margin, it's proposed over just
+  the same rows. So only `change_cost` decides whether the right rows beside it stay put.
+- A slip of several stretches may run on past where it would stop with a margin of 1, even if it
+  gains its margins as a whole. A doubtful first or last stretch can join another slip beyond it,
+  over the right rows between them. Those are then misfits, if their new values score 0.
 - If the hole could equally be in any of several rows, as among repeated values, the repair that
   changes the fewest rows is proposed.
 - A change of offset either leaves rows empty or sets values aside, and never both. So a value that's

@@ -76,7 +76,9 @@ confirmed row lies between them. No other score matters, so a confirmed header m
 If a fit scores 10, a `change_cost` of 15 and a `margin` of 30 need five mended rows for a slip that
 runs to the bottom, and six for one that ends sooner. Raise both if values often fit by chance:
 with a low `change_cost`, such fits can break a slip into pieces. Two slips that each fall short of
-the margin may be proposed as one, which also moves the right rows between them.
+the margin may be proposed as one, which also moves the right rows between them. A doubtful first
+or last stretch can join another slip in the same way, even if its own slip gains its margins as a
+whole. The rows that this spoils are in `misfits`, if their new values score 0.
 
 | In the result | Meaning |
 |-|-|
@@ -132,9 +134,11 @@ These are proved for tables of any length, and for a score that could give any a
 `stet add` still reports 22 unproved guards, since it doesn't use these claims. They stay in your
 build as run-time checks, and the last rule above says that only that overflow can fail.
 
-**Only tested:** that planted deletions and insertions are found in exactly their rows, that a slip
-that gains the margin doesn't run on over right rows to join the next, that scattered typos aren't
-taken for a slip, that a slip can be repaired without the others, the wording of each `Problem`, and
-that a million rows can be repaired. The tests also compare the search with every possible repair of
-up to six rows, and with a plain search of 80 rows that have repeated values and
-confirmed rows. The time, memory and number of searches above were measured by hand.
+**Only tested:** that planted deletions and insertions are found in exactly their rows, that
+scattered typos aren't taken for a slip, that a slip can be repaired without the others, that your
+score is only asked about a value where it may go, which of the first three `Problem`s comes first,
+the wording of each, and that a million rows can be repaired. So is this: a slip that has one stretch
+with a margin of 1, and gains your margin, is proposed over just the same rows, and so doesn't run on
+to join the next. A slip of several stretches may run on. The tests also compare the search with
+every possible repair of up to six rows, and with a plain search of 80 rows that have repeated values
+and confirmed rows. The time, memory and number of searches above were measured by hand.

@@ -49,7 +49,7 @@ pub fn fenced_sources(
     }
 
     // The margin can trim a doubtful stretch off the end of a slip. The fence that's left behind
-    // might cut another slip in two, so it's taken down.
+    // might cut another slip in two, so it's taken down. That stretch may then join the next slip.
     needed = fences.filter(row => is_moved(sources, row - 1) or is_moved(sources, row + 1))
     if needed.size == fences.size {
       proof fences_keep_best(puzzle, puzzle_of(row_count, terms, score), sources, draft, fences)

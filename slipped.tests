@@ -185,3 +185,15 @@ test "the right rows that two doubtful slips take along are misfits" {
   expect repaired(wanted, column, lenient) == "a_cdefg_ijklm"
   expect align_letters(wanted, column, lenient).misfits.is_empty()
 }
+
+test "a slip whose last stretch is doubtful may run on over right rows, which are then misfits" {
+  wanted = "abcdefghijklmn"
+  column = "cdefg?hi?jkmn."
+  strict = Options { ..usual, margin: 20 }
+  found = align_letters(wanted, column, strict)
+  expect repaired(wanted, column, strict) == "__cdefghi?jkmn"
+  expect found.missing == [0, 1] and found.misfits == [9, 10, 11]
+
+  expect repaired(wanted, column) == "__cdefghijk_mn"
+  expect align_letters(wanted, column).misfits.is_empty()
+}

@@ -229,6 +229,11 @@ fn expect_best_repair(puzzle: Puzzle) {
   fenced = Options { ..options, confirmed: options.confirmed + fences }
   Puzzle { ..puzzle, options: fenced }.expect_none_better(found)
 
+  // A slip of one stretch that gains the margin neither runs on nor is cut short.
+  for slip in clear.filter(slip => slip.stretches.size == 1) {
+    expect found.slips.any(other => other.start == slip.start and other.end == slip.end)
+  }
+
   placed = pairs.filter(pair => not options.confirmed.has(pair.row))
   misfits = placed.filter(pair => puzzle.scores[pair.row][pair.source] == 0)
   expect found.misfits.map(row => Int(row)) == misfits.map(pair => pair.row)

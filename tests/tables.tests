@@ -118,3 +118,10 @@ test "a blank is a misfit just if it scores 0" {
   rows = table_of(["a,a1", "b,", ","])
   expect repair_column(rows, 1, options, (value, row) => fit(value, row)).misfits == [1]
 }
+
+test "an empty block comes before a short row, and that before a confirmed row that isn't there" {
+  rows = table_of(["a"])
+  stray = Options { ..options, confirmed: [9] }
+  expect repair_block(rows, Block { start: 2, end: 2 }, stray, (_, _) => 0) fails :empty_block
+  expect repair_block(rows, Block { start: 1, end: 2 }, stray, (_, _) => 0) fails :short_row(0)
+}
