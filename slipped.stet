@@ -10,10 +10,9 @@ import ./proofs/margin { best_clears_margin, gain_of, row_gain_of }
 import ./proofs/negative { repairs_have_no_negative }
 import ./ranking { puzzle_of }
 import ./rules {
-  accounts_for_rows, lists_misfits, block_score, cell_score, clears_margin, fills_holes,
-  has_plain_gaps, keeps_within, is_faithful, is_first_short_row, is_stray_confirmed,
-  keeps_confirmed, keeps_order, lists_extra, lists_missing, lists_slips, only_column, row_gain,
-  slip_gain,
+  accounts_for_rows, block_score, cell_score, clears_margin, fills_holes, has_plain_gaps,
+  is_faithful, is_first_short_row, is_stray_confirmed, keeps_confirmed, keeps_order, keeps_within,
+  lists_extra, lists_misfits, lists_missing, lists_slips, only_column, row_gain, slip_gain,
 }
 import ./scoring
 import ./search { marked }

@@ -172,6 +172,8 @@ proof fn empty_band_is_best(band: Band, sources: [Size?]) {
   claim band.stays_best(sources, sources)
 
   if not (band.is_whole() and band.puzzle.is_best(sources)) { return }
+
+  // A band with no rows is already solved.
   solved_band_is_best(band, sources, sources)
 }
 

@@ -60,7 +60,6 @@ proof fn slip_adds_above(
 
   decreases row
 
-  unfold puzzle.worth(sources, row) 1
   if row > 0 {
     slip_adds_above(puzzle, sources, undone, start, end, row - 1)
   }
