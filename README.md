@@ -93,8 +93,9 @@ whole. The rows that this spoils are in `misfits`, if their new values score 0.
 done. Raise it and call again.
 
 Time and memory grow with rows × `max_offset`. A search scores up to 2 × `max_offset` + 1 values
-for each row, and keeps 3 bytes for each. A call checks those scores once and then searches twice, or a
-few more times if the table is noisy. A million rows with a `max_offset` of 10 and a cheap score took 0.6 s.
+for each row, and keeps 3 bytes for each. A call checks those scores once and then searches twice, or
+a few more times if the table is noisy. Finding the misfits scores each row once more. A million
+rows with a `max_offset` of 10 and a cheap score took about 1 s.
 
 ## What's proved
 These are proved for tables of any length, and for a score that could give any answers
@@ -131,14 +132,15 @@ These are proved for tables of any length, and for a score that could give any a
 - "Best" and `gain` go by your score, where a row that's left empty scores 0. The best repair may
   not be what really happened to the table, and it may move values that were right.
 
-`stet add` still reports 22 unproved guards, since it doesn't use these claims. They stay in your
+`stet add` still reports 24 unproved guards, since it doesn't use these claims. They stay in your
 build as run-time checks, and the last rule above says that only that overflow can fail.
 
 **Only tested:** that planted deletions and insertions are found in exactly their rows, that
 scattered typos aren't taken for a slip, that a slip can be repaired without the others, that your
 score is only asked about a value where it may go, which of the first three `Problem`s comes first,
-the wording of each, and that a million rows can be repaired. So is this: a slip that has one stretch
-with a margin of 1, and gains your margin, is proposed over just the same rows, and so doesn't run on
-to join the next. A slip of several stretches may run on. The tests also compare the search with
-every possible repair of up to six rows, and with a plain search of 80 rows that have repeated values
-and confirmed rows. The time, memory and number of searches above were measured by hand.
+the wording of each, and that a million rows can be repaired. So is this: a slip that has one
+stretch with a margin of 1, and gains your margin, is proposed over just the same rows, and so
+doesn't run on to join the next. A slip of several stretches may run on. The tests also compare the
+search with every possible repair of up to six rows, and with a plain search of 80 rows that have
+repeated values and confirmed rows. The time, memory and number of searches above were measured by
+hand.
