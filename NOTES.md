@@ -8,7 +8,7 @@
 5. The columns that I didn't name are left alone.
 6. The stretches and missing cells that I'm told about are just what the preview shows.
 7. No value moves further than my `max_offset`.
-8. A slip that would gain my margin isn't passed over.
+8. A slip that would gain my margin isn't passed over, unless it covers a row that I pinned.
 9. The table that I save is the preview, with my blank in just its holes.
 10. A call doesn't crash my program, unless my score does or memory runs out. If it fails, it tells
     me the right reason and row.
@@ -16,6 +16,11 @@
     reason.
 12. After a repair, each row that I didn't confirm either has a value that scores above 0, or is
     listed as missing or as a misfit, and it's just one of the three.
+13. A row is listed as unsure just when a contender disagrees with the proposal there, and its
+    choices are exact.
+14. A repair that I'm given keeps every pin, and still keeps my order, my confirmed rows, my
+    `max_offset` and my margin.
+15. I'm told that a pin is impossible only if it is.
 
 ## Other rules
 - The caller names the suspect column. To try several, call once for each.
@@ -43,3 +48,9 @@
 - A slip that runs to the bottom of the table isn't charged for changing back. One that stops at a
   confirmed row is.
 - A row that's left empty scores 0.
+- A pin on a row below 0 is above all the others, so it's the one that `impossible_pin` names.
+- A confirmed row may be pinned to its own value, and is then still just a confirmed row.
+- The margin picks the proposal before `weak_pin` is judged. So a call can fail with it though
+  another repair, which ranks lower, keeps the pins and gains its margins.
+- The proposal needn't be a contender. A row on which all the contenders agree is still unsure if
+  the proposal differs, as where the margin holds a slip back.
