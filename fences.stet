@@ -4,25 +4,26 @@
 // together, over the right rows between them. So it first makes a draft at the lowest margin. A row
 // beside one of the draft's slips is a fence, which keeps its value as a confirmed row does.
 
+import ./pins { ImpossiblePin }
 import ./proofs/fences { fences_keep_best }
 import ./ranking { is_beside_slip, puzzle_of }
 import ./scoring { Options }
 import ./search { best_sources }
-import ./slips { find_slips }
+import ./slips { find_slips, gains_margins }
 
 // Returns, for each row, the row whose value it should get, or none if it should be left empty.
 pub fn fenced_sources(
   row_count: Size,
   options: Options,
   score: pure fn(Size, Size) -> Int,
-) -> List<Size?> {
+) -> List<Size?> fails ImpossiblePin {
   spec puzzle = puzzle_of(row_count, options, score)
 
   require options.confirmed.all(row => 0 <= row < row_count)
-  claim puzzle.allows(result) and puzzle.is_best_fenced(result)
+  claim if succeeds { puzzle.allows(result) and puzzle.is_best_fenced(result) }
 
   // This is the part that the proofs of the margin and of clear slips use.
-  claim puzzle.is_best_within(result, result)
+  claim if succeeds { puzzle.is_best_within(result, result) }
 
   spec var draft: List<Size?> = []
 
@@ -66,7 +67,7 @@ fn fences_of(draft: [Size?], options: Options, score: pure fn(Size, Size) -> Int
 
   var fences = List<Int>()
   for slip in find_slips(draft, options, score) {
-    if slip.gain < i128(options.margin) * slip.stretches.size { continue }
+    if not gains_margins(slip, options) { continue }
     if slip.start > 0 { fences.push(slip.start - 1) }
     if slip.end < draft.size { fences.push(slip.end) }
   }

@@ -3,6 +3,10 @@
 pub type NonNegative = Int where it >= 0
 pub type Positive = Int where it >= 1
 
+// The row gets the value that's now in row `source`, which may be its own, or is missing if that's
+// none.
+pub data Pin { row: Int, source: Int? }
+
 // The cost and the margin are in the units of the caller's score, so they have no defaults.
 pub data Options {
   // How many rows a value may have slipped, up or down, counting all the slips above it. Time and
@@ -15,4 +19,6 @@ pub data Options {
   // Rows that are known to be right, in any order. They keep their values, and no value crosses
   // one.
   confirmed: List<Int> = [],
+  // What the caller has looked up, in any order. The repair keeps every one.
+  pins: List<Pin> = [],
 }

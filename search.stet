@@ -5,10 +5,12 @@
 // position for each last move, as in a banded sequence alignment with a flat charge for a gap.
 //
 // Each stretch is charged the margin as well. So the best path has no slip that gains less than its
-// margins, since the same path without that slip would be better.
+// margins, since the same path without that slip would be better. The exception is a slip that a
+// pin needs: at a pinned row, the paths that break the pin are dropped.
 
 part proofs/search, proofs/path, proofs/best, proofs/overflow
 
+import ./pins { Demand, ImpossiblePin, demands_of, topmost_pin }
 import ./ranking { Puzzle, Worth, puzzle_of, source_at }
 import ./rules { carries_on, has_plain_gaps, keeps_confirmed, keeps_order, keeps_within }
 import ./scoring { Options }
@@ -46,16 +48,15 @@ pub fn best_sources(
   row_count: Size,
   options: Options,
   score: pure fn(Size, Size) -> Int,
-) -> List<Size?> {
+) -> List<Size?> fails ImpossiblePin {
   spec puzzle = puzzle_of(row_count, options, score)
 
   require options.confirmed.all(row => 0 <= row < row_count)
-  claim puzzle.is_best(result)
-  claim result.size == row_count and keeps_order(result, 0, row_count)
-  claim keeps_within(result, options.max_offset) and has_plain_gaps(result)
-  claim keeps_confirmed(result, options.confirmed)
+  claim if succeeds { puzzle.allows(result) and puzzle.is_best(result) }
 
+  if topmost_pin(options.pins, row => row < 0) is some(row) { fail ImpossiblePin { row } }
   is_confirmed = marked(row_count, options.confirmed)
+  demands = demands_of(options.pins)
 
   // No value can cross a confirmed row, so the rows between two of them are searched by themselves.
   var sources = List<Size?>()
@@ -71,11 +72,16 @@ pub fn best_sources(
       and has_plain_gaps(sources)
 
     if not is_fixed { continue }
-    extend_to(edit sources, end, row_count, options, score)
+    extend_to(edit sources, end, row_count, options, demands, score)
+    if demands.get(end) is some(demand) and not demand.admits(end) {
+      fail ImpossiblePin { row: end }
+    }
+
     sources.push(end)
   }
 
-  extend_to(edit sources, row_count, row_count, options, score)
+  extend_to(edit sources, row_count, row_count, options, demands, score)
+  if topmost_pin(options.pins, row => row >= row_count) is some(row) { fail ImpossiblePin { row } }
   sources
 }
 
@@ -96,19 +102,25 @@ fn extend_to(
   end: Size,
   row_count: Size,
   options: Options,
+  demands: Map<Int, Demand>,
   score: pure fn(Size, Size) -> Int,
-) {
+) fails ImpossiblePin {
   spec band = Band { puzzle: puzzle_of(row_count, options, score), start: old sources.size, end }
 
   require sources.size <= end <= row_count
   require sources.is_empty() or sources[sources.size - 1] == sources.size - 1
-  claim sources.size == end and (old sources).is_prefix_of(sources)
-  claim if keeps_order(old sources, 0, old sources.size) { keeps_order(sources, 0, end) }
-  claim if keeps_within(old sources, options.max_offset) and has_plain_gaps(old sources) {
+  claim if succeeds { sources.size == end and (old sources).is_prefix_of(sources) }
+  claim if succeeds and keeps_order(old sources, 0, old sources.size) {
+    keeps_order(sources, 0, end)
+  }
+
+  claim if succeeds
+      and keeps_within(old sources, options.max_offset)
+      and has_plain_gaps(old sources) {
     keeps_within(sources, options.max_offset) and has_plain_gaps(sources)
   }
 
-  claim band.stays_best(old sources, sources)
+  claim if succeeds { band.stays_best(old sources, sources) }
 
   start = sources.size
   if start == end {
@@ -116,7 +128,7 @@ fn extend_to(
     return
   }
 
-  grid = explore(start, end, row_count, options, score)
+  grid = explore(start, end, row_count, options, demands, score)
   proof end_leads_back(band, grid)
   sources.append(trace_back(start, end, grid))
   proof path_extends(band, grid, old sources, sources)
@@ -129,12 +141,13 @@ fn explore(
   end: Size,
   row_count: Size,
   options: Options,
+  demands: Map<Int, Demand>,
   score: pure fn(Size, Size) -> Int,
-) -> Grid {
+) -> Grid fails ImpossiblePin {
   spec band = Band { puzzle: puzzle_of(row_count, options, score), start, end }
 
   require start < end <= row_count
-  claim band.is_explored(result)
+  claim if succeeds { band.is_explored(result) }
 
   prove has_int_scores(band.puzzle)
 
@@ -205,6 +218,11 @@ fn explore(
     }
 
     proof row_is_finished(band, below, start + row)
+    if demands.get(start + row) is some(demand) {
+      keep_demand(edit below, demand, start + row - reach)
+      if below.all(paths => paths == Paths {}) { fail ImpossiblePin { row: start + row } }
+    }
+
     swap(edit here, edit below)
     below.fill(Paths {})
   }
@@ -229,7 +247,20 @@ fn explore(
   // A slip that runs to the end of the table never changes back, so its last gap is free.
   prove here[reach].is_small() by { paths_are_small(band, here[reach], end, end) }
   last_gap = if end < row_count { change_back } else { Charge {} }
-  Grid { reach, trails, last_move: here[reach].best_after(last_gap).last_move }
+  best = here[reach].best_after(last_gap)
+
+  // The last row's pin leaves it empty with values left over, which would just throw them out.
+  if best.merit is none { fail ImpossiblePin { row: end - 1 } }
+  Grid { reach, trails, last_move: best.last_move }
+}
+
+// Drops the paths that break a pin on the row that they've just passed. A path that's at index 0,
+// and ends by placing a value, has placed `first_source`.
+fn keep_demand(edit arrivals: List<Paths>, demand: Demand, first_source: Int) {
+  for at in 0..arrivals.size {
+    if not demand.admits(first_source + at) { arrivals[at].placed = none }
+    if not demand.admits(none) { arrivals[at].left_empty = none }
+  }
 }
 
 // This only overflows for a grid that's far too large for any machine's memory.

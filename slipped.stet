@@ -4,6 +4,7 @@
 pub module
 
 import ./fences { fenced_sources }
+import ./pins { topmost_pin }
 import ./preview { extra_cells, realigned }
 import ./proofs/clear_slip { best_finds_clear_slips }
 import ./proofs/margin { best_clears_margin, gain_of, row_gain_of }
@@ -16,11 +17,12 @@ import ./rules {
 }
 import ./scoring
 import ./search { marked }
-import ./slips { find_slips }
+import ./slips { find_slips, gains_margins }
 
 pub type NonNegative = scoring.NonNegative
 pub type Positive = scoring.Positive
 pub type Options = scoring.Options
+pub type Pin = scoring.Pin
 pub type Block = preview.Block
 pub type Extra<Cell> = preview.Extra<Cell>
 pub type Slip = slips.Slip
@@ -31,6 +33,8 @@ pub type Problem =
   | short_row(Size)
   | empty_block
   | negative_score(row: Size, source: Size)
+  | impossible_pin(Int)
+  | weak_pin(Int)
 
 Problem is Shown {
   fn text(self) -> Text {
@@ -39,6 +43,8 @@ Problem is Shown {
       :short_row(row) => "row {row} is too short to have the suspect columns"
       :empty_block => "the block has no columns"
       :negative_score(row, source) => "the value in row {source} scores below 0 in row {row}"
+      :impossible_pin(row) => "row {row} can't be repaired as it's pinned"
+      :weak_pin(row) => "the slip that row {row}'s pin needs doesn't gain the margin"
     }
   }
 }
@@ -240,11 +246,15 @@ pub fn align(row_count: Size, options: Options, score: pure fn(Size, Size) -> In
   refuse_negative_scores(row_count, options, score)
   proof repairs_have_no_negative(puzzle)
 
-  sources = fenced_sources(row_count, options, score)
+  sources = fenced_sources(row_count, options, score) catch pin {
+    fail Problem.impossible_pin(pin.row)
+  }
+
   missing = empty_rows(sources)
   extra = unplaced_values(sources)
   misfits = misfit_rows(sources, options, score)
   found = find_slips(sources, options, score)
+  refuse_weak_pins(found, options)
   proof {
     prove every slip in found {
       range_list(slip.start, slip.end).sum(row => row_gain(sources, row, score))
@@ -302,6 +312,16 @@ fn refuse_negative_scores(row_count: Size, options: Options, score: pure fn(Size
         prove puzzle.is_negative(source, row)
         fail Problem.negative_score(row, source)
       }
+    }
+  }
+}
+
+// Only a pin can make the search choose a slip that doesn't gain its margins.
+fn refuse_weak_pins(found: [Slip], options: Options) fails Problem {
+  for slip in found {
+    if gains_margins(slip, options) { continue }
+    if topmost_pin(options.pins, row => slip.start <= row < slip.end) is some(row) {
+      fail Problem.weak_pin(row)
     }
   }
 }

@@ -18,6 +18,11 @@ pub data Slip {
   gain: i128,
 }
 
+// A slip has to gain one margin for each of its stretches.
+pub fn gains_margins(slip: Slip, options: Options) -> Bool {
+  slip.gain >= i128(options.margin) * slip.stretches.size
+}
+
 // Returns the slips from the top down.
 pub fn find_slips(
   sources: [Size?],

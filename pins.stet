@@ -1,0 +1,34 @@
+// Gathers what the caller's pins ask of each row.
+
+import ./scoring { Pin }
+
+// A row's pins clash if they don't all say the same.
+pub type Demand = value(Int) | no_value | clash
+
+// No repair keeps this row's pins along with those above it.
+pub data ImpossiblePin { row: Int }
+
+// Returns the demand on each row that's pinned.
+pub fn demands_of(pins: [Pin]) -> Map<Int, Demand> {
+  var demands = Map<Int, Demand>()
+  for pin in pins {
+    demand: Demand = if pin.source is some(value) { :value(value) } else { :no_value }
+    demands[pin.row] = if (demands.get(pin.row) else demand) == demand { demand } else { :clash }
+  }
+
+  demands
+}
+
+// Whether the row may get this value, or be left empty if it's none.
+pub fn Demand.admits(self, source: Int?) -> Bool {
+  match self {
+    :value(value) => source == value
+    :no_value => source is none
+    :clash => false
+  }
+}
+
+// Returns the topmost pinned row that passes the test.
+pub fn topmost_pin(pins: [Pin], is_wanted: pure fn(Int) -> Bool) -> Int? {
+  pins.map(pin => pin.row).filter(row => is_wanted(row)).min()
+}
