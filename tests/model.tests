@@ -2,7 +2,7 @@
 // long one. The models share no code with the package.
 
 import random
-import slipped { Alignment, Options, Slip, align }
+import slipped { Alignment, Options, Pin, Slip, align }
 
 const small_size = 6
 
@@ -87,7 +87,12 @@ fn Puzzle.allows(self, pairs: [Pair]) -> Bool {
   }
 
   @options.confirmed.all(row => pairs.has(Pair { row, source: row }))
+    and @options.pins.all(
+      pin => 0 <= pin.row < @scores.size and value_in(pairs, pin.row) == pin.source
+    )
 }
+
+fn value_in(pairs: [Pair], row: Int) -> Int? { pairs.first_where(pair => pair.row == row)?.source }
 
 data Worth { gain: Int, stretches: Int, unmoved_rows: Int }
 
@@ -124,8 +129,11 @@ fn pairs_of(sources: [Size?]) -> List<Pair> {
 
 // The best rank of any repair, for a table that's too long to try them all. A repair is a chain of
 // pairs, so the best chain to a pair is the best one to some earlier pair, and one more link.
-fn Puzzle.best_rank(self) -> (Int, Int, Int) {
+// It's none if no repair is allowed.
+fn Puzzle.best_rank(self) -> (Int, Int, Int)? {
   size = @scores.size
+  if @options.pins.any(pin => not (0 <= pin.row < size)) { return none }
+
   var chains = Map<Pair, (Int, Int, Int)>.of_pairs([(Pair { row: -1, source: -1 }, (0, 0, 0))])
   for row in 0..=size {
     for source in 0..=size {
@@ -142,11 +150,16 @@ fn Puzzle.best_rank(self) -> (Int, Int, Int) {
     }
   }
 
-  chains[Pair { row: size, source: size }]
+  chains.get(Pair { row: size, source: size })
 }
 
 // The rank of a chain that ends at `last`, once `pair` is added. It's none if that isn't allowed.
 fn Puzzle.linked(self, rank: (Int, Int, Int), last: Pair, pair: Pair) -> (Int, Int, Int)? {
+  for pin in @options.pins {
+    if last.row < pin.row < pair.row and pin.source is not none { return none }
+    if pin.row == pair.row and pin.source != pair.source { return none }
+  }
+
   var net = rank.0
   for row in last.row + 1..pair.row {
     if @options.confirmed.has(row) { return none }
@@ -283,7 +296,7 @@ test "nor of a long column with repeated values, negative scores and confirmed r
 
 test "most of those columns are worth repairing, so that isn't an empty test" {
   puzzles = List.filled_by(20, seed => damaged_puzzle(80, u64(seed)).stopped_at_zero())
-  expect puzzles.count(puzzle => puzzle.best_rank().1 > 1) > 10
+  expect puzzles.count(puzzle => puzzle.best_rank() is some(rank) and rank.1 > 1) > 10
 }
 
 test "no repair of a long table whose scores are all noise is better" (seed: u64) {
@@ -296,4 +309,164 @@ test "a few scores below 0 are refused just if they matter, wherever they are" (
   var scores = List.filled(size, List.filled(size, 1))
   for _ in 0..1 + rng.below(4) { scores[rng.below(size)][rng.below(size)] = -1 }
   expect_right_answer(Puzzle { ..random_puzzle(size, seed), scores })
+}
+
+fn Puzzle.with_pins(self, pins: List<Pin>) -> Puzzle {
+  Puzzle { ..self, options: Options { ..@options, pins } }
+}
+
+// Adds pins that are near their own rows, so that they can often be kept. A few are off the table.
+fn Puzzle.pinned(self, most: Size, seed: u64) -> Puzzle {
+  var rng = random.new(seed +% 1)
+  pins = List.filled_by(rng.below(most + 1), _ => {
+    row = if rng.below(20) == 0 {
+      rng.below(@scores.size + 4) - 2
+    } else {
+      rng.below(max(@scores.size, 1))
+    }
+
+    Pin { row, source: if rng.below(4) == 0 { none } else { row + rng.below(3) - rng.below(3) } }
+  })
+
+  @stopped_at_zero().with_pins(pins)
+}
+
+// The topmost pinned row whose pins can't be kept along with those above it.
+fn Puzzle.impossible_row(self) -> Int? {
+  rows = @options.pins.map(pin => pin.row)
+  rows
+    .filter(row => @with_pins(@options.pins.filter(pin => pin.row <= row)).best_rank() is none)
+    .min()
+}
+
+fn Puzzle.allowed(self) -> List<List<Pair>> {
+  all_placements(@scores.size).filter(pairs => @allows(pairs))
+}
+
+fn Puzzle.highest(self, repairs: [List<Pair>]) -> List<List<Pair>> {
+  best = repairs.map(pairs => @rank(pairs)).max()
+  repairs.filter(pairs => @rank(pairs) == best)
+}
+
+// Rows start..end, none of which keeps its value.
+data Run { start: Int, end: Int, is_weak: Bool }
+
+fn Puzzle.runs(self, pairs: [Pair]) -> List<Run> {
+  rows = List<Int>.filled_by(@scores.size, row => row)
+  var runs = List<Run>(), start = 0
+  for end in rows.filter(row => value_in(pairs, row) == row) + [rows.size] {
+    alone = pairs_of(rows.map(row => {
+      if start <= row < end { value_in(pairs, row).map(value => Size(value)) } else { Size(row) }
+    }))
+
+    if start < end { runs.push(Run { start, end, is_weak: @rank(alone).0 < 0 }) }
+    start = end + 1
+  }
+
+  runs
+}
+
+// The best repairs that leave these rows alone, apart from those rows that end up beside no slip.
+fn Puzzle.best_within(self, allowed: [List<Pair>], fences: [Int]) -> List<List<Pair>> {
+  inside = allowed.filter(pairs => fences.all(row => value_in(pairs, row) == row))
+  var chosen = List<List<Pair>>()
+  for pairs in @highest(inside) {
+    needed = fences.filter(row => @runs(pairs).any(run => row == run.start - 1 or row == run.end))
+    chosen.append(if needed == fences { [pairs] } else { @best_within(allowed, needed) })
+  }
+
+  chosen
+}
+
+// Every repair of a small table that may be chosen, however its ties are broken.
+fn Puzzle.choosable(self) -> List<List<Pair>> {
+  allowed = @allowed()
+  lenient = Puzzle { ..self, options: Options { ..@options, margin: 1 } }
+  lenient.highest(allowed).flat_map(draft => {
+    ends = @runs(draft).filter(run => not run.is_weak).flat_map(run => [run.start - 1, run.end])
+    @best_within(allowed, ends.filter(row => 0 <= row < @scores.size))
+  })
+}
+
+// The topmost pinned row in the topmost slip that doesn't gain its margins.
+fn Puzzle.weak_row(self, pairs: [Pair]) -> Int? {
+  runs = @runs(pairs)
+  weak = try runs.first_where(run => run.is_weak)
+  rows = @options.pins.map(pin => pin.row).filter(row => weak.start <= row < weak.end)
+  rows.min() else panic("a weak slip was chosen, and has no pin")
+}
+
+// Returns the repair, or none if the call rightly fails.
+fn Puzzle.expect_pins_kept(self) -> Alignment? {
+  is_small = @scores.size <= small_size
+  if @impossible_row() is some(row) {
+    expect @aligned() fails :impossible_pin(row)
+    expect not is_small or @allowed().is_empty()
+    return none
+  }
+
+  found = @aligned() catch problem {
+    :weak_pin(row) = problem else panic("{problem}")
+    expect @options.pins.any(pin => pin.row == row and pin.source != row)
+    expect not is_small or @choosable().any(pairs => @weak_row(pairs) == row)
+    return none
+  }
+
+  pairs = pairs_of(found.sources)
+  expect @allows(pairs) and @weak_row(pairs) is none
+  expect not is_small or @choosable().has(pairs)
+  if @options.margin == 1 { expect @rank(pairs) == @best_rank() }
+  found
+}
+
+test "a small table's repair is chosen from those that keep its pins, or the right pin is named" (
+  size: RowCount,
+  seed: u64,
+) {
+  _ = random_puzzle(size, seed).pinned(3, seed).expect_pins_kept()
+}
+
+test "so is a long one's" (seed: u64) {
+  _ = damaged_puzzle(40, seed).pinned(4, seed).expect_pins_kept()
+}
+
+test "those pins are often kept, often impossible and often weak, so those aren't empty tests" {
+  is_long = each(false, true)
+  var kept = 0, impossible = 0, weak = 0
+  for seed in u64(0)..200 {
+    puzzle = if is_long {
+      damaged_puzzle(40, seed).pinned(4, seed)
+    } else {
+      random_puzzle(6, seed).pinned(3, seed)
+    }
+
+    _ = puzzle.aligned() catch problem {
+      if problem is :weak_pin(_) { weak += 1 } else { impossible += 1 }
+      continue
+    }
+
+    if not puzzle.options.pins.is_empty() { kept += 1 }
+  }
+
+  expect min(kept, min(impossible, weak)) >= 10
+}
+
+test "any two pins on three rows are kept, or the right one is named" {
+  sources: List<Int?> = [none, 0, 1, 2, 3]
+  pins = sources.flat_map(source => List.filled_by(4, row => Pin { row, source }))
+  scores: List<List<Int>> = [[0, 4, 0], [4, 0, 4], [0, 4, 1]]
+  options = Options { max_offset: each(0, 1, 2), change_cost: 1, margin: 2 }
+  for confirmed in List<List<Int>>.filled_by(4, row => if row < 3 { [row] } else { [] }) {
+    puzzle = Puzzle { scores, options: Options { ..options, confirmed } }
+    for first in pins {
+      for second in pins { _ = puzzle.with_pins([first, second]).expect_pins_kept() }
+    }
+  }
+}
+
+test "pinning every row as it's proposed gives the same repair" (seed: u64) {
+  puzzle = damaged_puzzle(80, seed).stopped_at_zero()
+  found = puzzle.aligned()
+  pins = List.filled_by(80, row => Pin { row, source: found.sources[row] })
+  expect puzzle.with_pins(pins).aligned() == found
 }
