@@ -21,4 +21,7 @@ pub data Options {
   confirmed: List<Int> = [],
   // What the caller has looked up, in any order. The repair keeps every one.
   pins: List<Pin> = [],
+  // How much less than the highest gain a repair may have, and still make a row unsure. Without it,
+  // unsure rows aren't looked for.
+  leeway: NonNegative? = none,
 }

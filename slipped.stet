@@ -18,6 +18,7 @@ import ./rules {
 import ./scoring
 import ./search { marked }
 import ./slips { find_slips, gains_margins }
+import ./unsure { find_unsure }
 
 pub type NonNegative = scoring.NonNegative
 pub type Positive = scoring.Positive
@@ -27,6 +28,7 @@ pub type Block = preview.Block
 pub type Extra<Cell> = preview.Extra<Cell>
 pub type Slip = slips.Slip
 pub type Stretch = slips.Stretch
+pub type Unsure = unsure.Unsure
 
 pub type Problem =
   | no_such_row(Int)
@@ -61,14 +63,19 @@ pub data Alignment {
   extra: List<Size>,
   // The unconfirmed rows whose values score 0 after the repair, from the top down.
   misfits: List<Size>,
+  // The rows that a repair within the leeway fills differently, from the top down. It's none if
+  // there's no leeway.
+  unsure: List<Unsure>?,
 }
 
-// A proposal for a table. Its slips, sources, missing rows and misfits are as in an Alignment.
+// A proposal for a table. Its slips, sources, and missing, misfit and unsure rows are as in an
+// Alignment.
 pub data Repair<Cell> {
   slips: List<Slip>,
   sources: List<Size?>,
   missing: List<Size>,
   misfits: List<Size>,
+  unsure: List<Unsure>?,
   // The values that the preview has no place for, from the top down.
   extra: List<Extra<Cell>>,
   // The repaired table, with none for each missing cell.
@@ -194,6 +201,7 @@ pub fn repair_block<Cell: Copy>(
     sources: found.sources,
     missing: found.missing,
     misfits: found.misfits,
+    unsure: found.unsure,
   }
 }
 
@@ -271,7 +279,8 @@ pub fn align(row_count: Size, options: Options, score: pure fn(Size, Size) -> In
     best_finds_clear_slips(puzzle, sources, found)
   }
 
-  Alignment { slips: found, sources, missing, extra, misfits }
+  doubts = options.leeway.map(leeway => find_unsure(sources, leeway, options, score))
+  Alignment { slips: found, sources, missing, extra, misfits, unsure: doubts }
 }
 
 // An empty row scores 0, so with a score below that it would pay to move right values, just to

@@ -2,7 +2,7 @@
 
 import slipped { Alignment, Options, Pin, align }
 
-pub const usual = Options { max_offset: 2, change_cost: 5, margin: 10 }
+pub const usual = Options { max_offset: 2, change_cost: 5, margin: 10, leeway: 0 }
 
 // Aligns a column of letters with the letters that its rows should have. A match scores 10.
 pub fn align_letters(wanted: Str, column: Str, options: Options) -> Alignment {

@@ -13,7 +13,7 @@ fn align_three_as(pins: List<Pin>, confirmed: List<Int> = []) -> Alignment {
 fn expect_settled(pins: List<Pin>, column: Str) {
   found = align_three_as(pins)
   expect repaired(three_as, found) == column
-  expect found.slips.map(slip => slip.gain) == [35]
+  expect found.slips.map(slip => slip.gain) == [35] and found.unsure == []
 }
 
 test "a pin says which of several equal rows has the hole" {
@@ -27,13 +27,13 @@ test "a pin says which of two equal values is extra" {
   expect align_letters("abcde", "aabcd", usual).extra == [1]
 
   found = align_letters("abcde", "aabcd", Options { ..usual, pins: [pin(0, 1)] })
-  expect repaired("aabcd", found) == "abcd_" and found.extra == [0]
+  expect repaired("aabcd", found) == "abcd_" and found.extra == [0] and found.unsure == []
 }
 
 test "a pinned row is scored like any other, so it can be a misfit" {
   found = align_letters("abcdef", "ac?ef.", Options { ..usual, pins: [pin(3, 2)] })
   expect repaired("ac?ef.", found) == "a_c?ef"
-  expect found.slips.map(slip => slip.gain) == [25] and found.misfits == [3]
+  expect found.slips.map(slip => slip.gain) == [25] and found.misfits == [3] and found.unsure == []
 }
 
 test "a row that's pinned to its own value can be a misfit too, unless it's confirmed" {
