@@ -2,7 +2,7 @@
 // long one. The models share no code with the package.
 
 import random
-import slipped { Alignment, Options, Pin, Slip, align }
+import slipped { Alignment, Options, Pin, Slip, Unsure, align }
 
 const small_size = 6
 
@@ -130,7 +130,7 @@ fn pairs_of(sources: [Size?]) -> List<Pair> {
 // The best rank of any repair, for a table that's too long to try them all. A repair is a chain of
 // pairs, so the best chain to a pair is the best one to some earlier pair, and one more link.
 // It's none if no repair is allowed.
-fn Puzzle.best_rank(self) -> (Int, Int, Int)? {
+fn Puzzle.best_rank(self, margin: Int) -> (Int, Int, Int)? {
   size = @scores.size
   if @options.pins.any(pin => not (0 <= pin.row < size)) { return none }
 
@@ -145,7 +145,7 @@ fn Puzzle.best_rank(self) -> (Int, Int, Int)? {
       pair = Pair { row, source }
       earlier = List.filled_by(source + 1, i => Pair { row: row - 1, source: i - 1 })
         + List.filled_by(row, i => Pair { row: i - 1, source: source - 1 })
-      ranks = earlier.filter_map(last => @linked(try chains.get(last), last, pair))
+      ranks = earlier.filter_map(last => @linked(try chains.get(last), last, pair, margin))
       if ranks.max() is some(best) { chains[pair] = best }
     }
   }
@@ -154,7 +154,13 @@ fn Puzzle.best_rank(self) -> (Int, Int, Int)? {
 }
 
 // The rank of a chain that ends at `last`, once `pair` is added. It's none if that isn't allowed.
-fn Puzzle.linked(self, rank: (Int, Int, Int), last: Pair, pair: Pair) -> (Int, Int, Int)? {
+fn Puzzle.linked(
+  self,
+  rank: (Int, Int, Int),
+  last: Pair,
+  pair: Pair,
+  margin: Int,
+) -> (Int, Int, Int)? {
   for pin in @options.pins {
     if last.row < pin.row < pair.row and pin.source is not none { return none }
     if pin.row == pair.row and pin.source != pair.source { return none }
@@ -173,7 +179,7 @@ fn Puzzle.linked(self, rank: (Int, Int, Int), last: Pair, pair: Pair) -> (Int, I
   is_change = pair.source - pair.row != last.source - last.row
   net += @scores[pair.row][pair.source] - @scores[pair.row][pair.row]
   if is_change { net -= @options.change_cost }
-  if is_change and is_moved { net -= @options.margin }
+  if is_change and is_moved { net -= margin }
   (net, rank.1 + Int(is_change and is_moved), rank.2 + Int(not is_moved))
 }
 
@@ -211,7 +217,7 @@ fn Puzzle.aligned(self) -> Alignment {
 fn Puzzle.expect_none_better(self, found: Alignment) {
   pairs = pairs_of(found.sources)
   expect @allows(pairs)
-  expect @rank(pairs) == @best_rank()
+  expect @rank(pairs) == @best_rank(@options.margin)
 
   if @scores.size <= small_size {
     allowed = all_placements(@scores.size).filter(other => @allows(other))
@@ -296,7 +302,9 @@ test "nor of a long column with repeated values, negative scores and confirmed r
 
 test "most of those columns are worth repairing, so that isn't an empty test" {
   puzzles = List.filled_by(20, seed => damaged_puzzle(80, u64(seed)).stopped_at_zero())
-  expect puzzles.count(puzzle => puzzle.best_rank() is some(rank) and rank.1 > 1) > 10
+  expect puzzles.count(
+    puzzle => puzzle.best_rank(puzzle.options.margin) is some(rank) and rank.1 > 1
+  ) > 10
 }
 
 test "no repair of a long table whose scores are all noise is better" (seed: u64) {
@@ -335,7 +343,7 @@ fn Puzzle.pinned(self, most: Size, seed: u64) -> Puzzle {
 fn Puzzle.impossible_row(self) -> Int? {
   rows = @options.pins.map(pin => pin.row)
   rows
-    .filter(row => @with_pins(@options.pins.filter(pin => pin.row <= row)).best_rank() is none)
+    .filter(row => @with_pins(@options.pins.filter(pin => pin.row <= row)).highest_gain() is none)
     .min()
 }
 
@@ -415,7 +423,7 @@ fn Puzzle.expect_pins_kept(self) -> Alignment? {
   pairs = pairs_of(found.sources)
   expect @allows(pairs) and @weak_row(pairs) is none
   expect not is_small or @choosable().has(pairs)
-  if @options.margin == 1 { expect @rank(pairs) == @best_rank() }
+  if @options.margin == 1 { expect @rank(pairs) == @best_rank(@options.margin) }
   found
 }
 
@@ -469,4 +477,61 @@ test "pinning every row as it's proposed gives the same repair" (seed: u64) {
   found = puzzle.aligned()
   pins = List.filled_by(80, row => Pin { row, source: found.sources[row] })
   expect puzzle.with_pins(pins).aligned() == found
+}
+
+fn Puzzle.highest_gain(self) -> Int? { @best_rank(0).map(rank => rank.0) }
+
+// What the contenders give each row. That's found by trying every repair of a small table, and by
+// pinning each choice in turn in a long one.
+fn Puzzle.contested(self, leeway: Int) -> List<List<Int?>> {
+  size = @scores.size
+  every_choice = List<Int?>.filled_by(size + 1, i => if i == 0 { none } else { i - 1 })
+  least = (@highest_gain() else panic("the call succeeded")) - leeway
+  if size <= small_size {
+    contenders = @allowed().filter(pairs => @worth(pairs).gain >= least)
+    return List.filled_by(size, row => {
+      every_choice.filter(choice => contenders.any(pairs => value_in(pairs, row) == choice))
+    })
+  }
+
+  List.filled_by(size, row => every_choice.filter(source => {
+    ((source else row) - row).abs() <= @options.max_offset
+      and @with_pins(@options.pins + [Pin { row, source }]).highest_gain() is some(gain)
+      and gain >= least
+  }))
+}
+
+fn expect_exact_choices(puzzle: Puzzle, leeway: Size) {
+  lenient = Puzzle { ..puzzle, options: Options { ..puzzle.options, leeway } }
+  plain = puzzle.aligned() catch problem {
+    expect lenient.aligned() fails problem
+    return
+  }
+
+  var unsure = List<Unsure>()
+  for row, given in puzzle.contested(leeway) {
+    proposed = plain.sources[row]
+    var choices = given.map(choice => choice.map(source => Size(source)))
+    if choices.all(choice => choice == proposed) { continue }
+    choices.push_unique(proposed)
+    unsure.push(Unsure { row, choices: choices.sorted_by(choice => choice else -1) })
+  }
+
+  expect plain.unsure is none and lenient.aligned() == Alignment { ..plain, unsure }
+}
+
+type Leeway = Int where 0 <= it <= 12
+
+test "a small table's unsure rows and choices are just what its contenders give" (
+  size: RowCount,
+  leeway: Leeway,
+  seed: u64,
+) {
+  puzzle = random_puzzle(size, seed)
+  expect_exact_choices(puzzle.stopped_at_zero(), leeway)
+  expect_exact_choices(puzzle.pinned(2, seed), leeway)
+}
+
+test "so are a longer one's" (leeway: Leeway, seed: u64) {
+  expect_exact_choices(damaged_puzzle(20, seed).pinned(1, seed), leeway)
 }
