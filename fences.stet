@@ -39,6 +39,7 @@ pub fn fenced_sources(
       ..options,
       margin: if is_draft { 1 } else { options.margin },
       confirmed: (copy options.confirmed) + (copy fences),
+      pins: copy options.pins,
     }
 
     sources = best_sources(row_count, terms, score)
