@@ -1,5 +1,6 @@
 // Someone deleted Ben's postal code, and the ones below it moved up. Further down, someone added
-// one, which pushed the rest back into line. Ida's code is just mistyped.
+// one, which pushed the rest back into line. Ida's code is just mistyped. Ada lives in Ben's town,
+// so the score can't tell which of the two has lost a code.
 
 import csv
 import slipped { Options, Repair, repair_column }
@@ -7,7 +8,7 @@ import unicode
 
 const customers = """
   name,postal code,town
-  Ada,10115,Berlin
+  Ada,20095,Hamburg
   Ben,50667,Hamburg
   Cem,80331,Cologne
   Dora,04109,Munich
@@ -36,13 +37,13 @@ fn fit(code: Str, row: [Text]) -> Int {
   if code_prefix(row[town_column]) is some(prefix) and code.starts_with(prefix) { 10 } else { 0 }
 }
 
-fn print_findings(repair: Repair<Text>) {
+fn print_findings(repair: Repair<Text>, rows: [List<Text>]) {
   for slip in repair.slips {
     Console.print("Repairing rows {slip.start} to {slip.end - 1} gains {slip.gain}.")
     for stretch in slip.stretches {
       direction = if stretch.offset < 0 { "up" } else { "down" }
-      rows = "rows {stretch.start} to {stretch.end - 1}"
-      Console.print("The codes for {rows} slipped {direction} by {stretch.offset.abs()}.")
+      span = "rows {stretch.start} to {stretch.end - 1}"
+      Console.print("The codes for {span} slipped {direction} by {stretch.offset.abs()}.")
     }
   }
 
@@ -52,16 +53,27 @@ fn print_findings(repair: Repair<Text>) {
   }
 
   for row in repair.misfits { Console.print("Row {row}'s code still doesn't fit.") }
+  for unsure in repair.unsure else [] {
+    choices = unsure.choices.map(choice => {
+      if choice is some(source) {
+        "{rows[source][code_column]} from row {source}"
+      } else {
+        "missing"
+      }
+    })
+
+    Console.print("Row {unsure.row} is unsure: its code could be {choices.join(" or ")}.")
+  }
 }
 
 fn main() {
   rows = csv.rows(customers, ',')
 
   // The header is confirmed, so that it stays on top.
-  options = Options { max_offset: 5, change_cost: 5, margin: 20, confirmed: [0] }
+  options = Options { max_offset: 5, change_cost: 5, margin: 20, confirmed: [0], leeway: 5 }
   repair = repair_column(rows, code_column, options, (code, row) => fit(code, row))
 
-  print_findings(repair)
+  print_findings(repair, rows)
   Console.print("")
   Console.print(unicode.format_table(repair.filled_with("?"), []).trim_end())
 }

@@ -1,6 +1,6 @@
 import system { FakeLog, FakeStdout }
 
-test "the demo finds Ben's missing code, the extra one and Ida's misfit" {
+test "the demo finds Ben's missing code, the extra one, Ida's misfit and the unsure rows" {
   var stdout = FakeStdout.new()
   code = with Console = edit stdout, Log = FakeLog.new() { main() }
   expect code == 0
@@ -10,9 +10,11 @@ test "the demo finds Ben's missing code, the extra one and Ida's misfit" {
     "Row 2's code is missing.",
     "99999, in row 6, is extra.",
     "Row 9's code still doesn't fit.",
+    "Row 1 is unsure: its code could be missing or 20095 from row 1.",
+    "Row 2 is unsure: its code could be missing or 20095 from row 1.",
     "",
     "name  postal code  town",
-    "Ada   10115        Berlin",
+    "Ada   20095        Hamburg",
     "Ben   ?            Hamburg",
     "Cem   50667        Cologne",
     "Dora  80331        Munich",
