@@ -1,6 +1,6 @@
 // What it means for a repair to be the best one. Like rules.stet, this is only for claims.
 
-import ./rules { has_plain_gaps, keeps_confirmed, keeps_order, keeps_within }
+import ./rules { has_plain_gaps, keeps_confirmed, keeps_order, keeps_pin, keeps_pins, keeps_within }
 import ./scoring { Options }
 import ./slips { Slip }
 
@@ -112,12 +112,42 @@ pub spec fn Puzzle.worth(self, sources: [Size?], end: Int) -> Worth {
   if end <= 0 { Worth {} } else { @worth(sources, end - 1).plus(@row_worth(sources, end - 1)) }
 }
 
-pub spec fn Puzzle.allows(self, sources: [Size?]) -> Bool {
+// What rows 0..end of a repair gain, after its charges. The margin plays no part.
+pub spec fn Puzzle.gain(self, sources: [Size?], end: Int) -> Int {
+  opaque
+
+  if end <= 0 { return 0 }
+  row = end - 1
+  before = @gain(sources, row) - @fit(row, row)
+  value = source_at(sources, row) else return before
+  is_change = source_at(sources, row - 1) != value - 1
+  before + @fit(value, row) - if is_change { @options.change_cost } else { 0 }
+}
+
+// The repair keeps every rule but the pins.
+pub spec fn Puzzle.is_orderly(self, sources: [Size?]) -> Bool {
   sources.size == @size()
     and keeps_order(sources, 0, sources.size)
     and keeps_confirmed(sources, @options.confirmed)
     and keeps_within(sources, @options.max_offset)
     and has_plain_gaps(sources)
+}
+
+pub spec fn Puzzle.allows(self, sources: [Size?]) -> Bool {
+  @is_orderly(sources) and keeps_pins(sources, @options.pins)
+}
+
+pub spec fn Puzzle.keeps_pins_above(self, sources: [Size?], row: Int) -> Bool {
+  every pin in @options.pins {
+    if pin.row < row { keeps_pin(sources, pin) }
+  }
+}
+
+// Some repair keeps all the other rules, and the pins above this row.
+pub spec fn Puzzle.can_keep_above(self, row: Int) -> Bool {
+  opaque
+
+  any rival: List<Size?> { @is_orderly(rival) and @keeps_pins_above(rival, row) }
 }
 
 // No repair that could be chosen has a value that scores below 0, outside the confirmed rows.

@@ -2,7 +2,7 @@
 // code.
 
 import ./ranking { Puzzle, source_at }
-import ./slipped { Block, Extra, Options, Repair, Slip, Stretch }
+import ./slipped { Block, Extra, Options, Pin, Repair, Slip, Stretch }
 
 // Each value comes from one of the rows start..end, and from below the values that are placed
 // above it. So none is used twice.
@@ -70,6 +70,21 @@ pub spec fn accounts_for_rows(
 
 pub spec fn keeps_confirmed(sources: [Size?], confirmed: [Int]) -> Bool {
   every row in confirmed { 0 <= row < sources.size and sources[row] == row }
+}
+
+pub spec fn keeps_pins(sources: [Size?], pins: [Pin]) -> Bool {
+  every pin in pins { keeps_pin(sources, pin) }
+}
+
+pub spec fn keeps_pin(sources: [Size?], pin: Pin) -> Bool {
+  0 <= pin.row < sources.size and source_at(sources, pin.row) == pin.source
+}
+
+// The pins let this row have this value, or be left empty if it's none.
+pub spec fn pins_admit(pins: [Pin], row: Int, choice: Int?) -> Bool {
+  every pin in pins {
+    if pin.row == row { pin.source == choice }
+  }
 }
 
 pub spec fn keeps_within(sources: [Size?], max_offset: Int) -> Bool {
@@ -271,6 +286,7 @@ pub spec fn is_faithful<Cell>(
 ) -> Bool {
   keeps_order(repair.sources, 0, rows.size)
     and keeps_confirmed(repair.sources, options.confirmed)
+    and keeps_pins(repair.sources, options.pins)
     and keeps_within(repair.sources, options.max_offset)
     and has_plain_gaps(repair.sources)
     and lists_slips(repair.slips, repair.sources)

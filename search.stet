@@ -11,6 +11,7 @@
 part proofs/search, proofs/path, proofs/best, proofs/overflow
 
 import ./pins { Demand, ImpossiblePin, demands_of, topmost_pin }
+import ./proofs/walk { next_value, next_value_keeps_up }
 import ./ranking { Puzzle, Worth, puzzle_of, source_at }
 import ./rules { carries_on, has_plain_gaps, keeps_confirmed, keeps_order, keeps_within }
 import ./scoring { Options }

@@ -18,29 +18,6 @@ spec fn Band.best_entry(self, row: Int, source: Int) -> Worth? {
   @bests(row, source).best_before(:place, @puzzle.change_worth(source, row))
 }
 
-// The value after the last one that's placed above this row.
-spec fn next_value(sources: [Size?], row: Int) -> Int {
-  opaque
-
-  require 0 <= row <= sources.size
-  claim every above in 0..row {
-    if sources[above] is some(value) and keeps_order(sources, 0, sources.size) { value < result }
-  }
-
-  claim result == 0 or any above in 0..row { sources[above] == result - 1 }
-
-  if row == 0 { return 0 }
-  if sources[row - 1] is some(value) { value + 1 } else { next_value(sources, row - 1) }
-}
-
-proof fn next_value_keeps_up(puzzle: Puzzle, rival: [Size?], row: Int) {
-  require puzzle.allows(rival), 0 <= row <= rival.size
-  claim row - next_value(rival, row) <= puzzle.options.max_offset
-  decreases rival.size - row
-
-  if source_at(rival, row) is none { next_value_keeps_up(puzzle, rival, row + 1) }
-}
-
 proof fn rival_stays_in_band(band: Band, rival: [Size?], row: Int) {
   require band.is_whole(), band.puzzle.allows(rival), band.start <= row <= band.end
   claim band.has(row, next_value(rival, row))
