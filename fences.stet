@@ -5,7 +5,7 @@
 // beside one of the draft's slips is a fence, which keeps its value as a confirmed row does.
 
 import ./pins { ImpossiblePin }
-import ./proofs/fences { fences_keep_best }
+import ./proofs/fences { fences_keep_best, fences_keep_pins }
 import ./ranking { is_beside_slip, puzzle_of }
 import ./scoring { Options }
 import ./search { best_sources }
@@ -21,6 +21,7 @@ pub fn fenced_sources(
 
   require options.confirmed.all(row => 0 <= row < row_count)
   claim if succeeds { puzzle.allows(result) and puzzle.is_best_fenced(result) }
+  claim if fails pin { puzzle.is_impossible_pin(pin.row) }
 
   // This is the part that the proofs of the margin and of clear slips use.
   claim if succeeds { puzzle.is_best_within(result, result) }
@@ -32,6 +33,7 @@ pub fn fenced_sources(
   var is_draft = true, fences = List<Int>()
   loop {
     invariant if is_draft { fences.is_empty() } else { puzzle.is_best_draft(draft) }
+    invariant draft.size <= Size.max_items()
     invariant every row in fences { 0 <= row < row_count and is_beside_slip(draft, row) }
     decreases (Int(is_draft), fences.size)
 
@@ -42,6 +44,7 @@ pub fn fenced_sources(
       pins: copy options.pins,
     }
 
+    proof fences_keep_pins(puzzle, puzzle_of(row_count, terms, score), draft, fences)
     sources = best_sources(row_count, terms, score)
     if is_draft {
       spec draft = sources

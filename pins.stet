@@ -1,5 +1,6 @@
 // Gathers what the caller's pins ask of each row.
 
+import ./rules { pins_admit }
 import ./scoring { Pin }
 
 // A row's pins clash if they don't all say the same.
@@ -10,8 +11,12 @@ pub data ImpossiblePin { row: Int }
 
 // Returns the demand on each row that's pinned.
 pub fn demands_of(pins: [Pin]) -> Map<Int, Demand> {
+  claim stands_for(result, pins)
+
   var demands = Map<Int, Demand>()
-  for pin in pins {
+  for at, pin in pins {
+    invariant stands_for(demands, pins[..at])
+
     demand: Demand = if pin.source is some(value) { :value(value) } else { :no_value }
     demands[pin.row] = if (demands.get(pin.row) else demand) == demand { demand } else { :clash }
   }
@@ -25,6 +30,25 @@ pub fn Demand.admits(self, source: Int?) -> Bool {
     :value(value) => source == value
     :no_value => source is none
     :clash => false
+  }
+}
+
+pub spec fn is_admitted(demand: Demand?, choice: Int?) -> Bool {
+  pinned = demand else return true
+  match pinned {
+    :value(value) => choice == value
+    :no_value => choice is none
+    :clash => false
+  }
+}
+
+pub spec fn stands_for(demands: Map<Int, Demand>, pins: [Pin]) -> Bool {
+  opaque
+
+  every row: Int {
+    every choice: Int? {
+      is_admitted(demands.get(row), choice) == pins_admit(pins, row, choice)
+    }
   }
 }
 

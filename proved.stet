@@ -85,10 +85,11 @@ pub fn saved_table(
 
   claim never panics except [trail_count]
   claim terminates
-  claim succeeds
+  claim (succeeds or fails :impossible_pin(_) or fails :weak_pin(_))
     == (rows.all(row => column < row.size)
       and options.confirmed.all(row => 0 <= row < rows.size)
       and not puzzle.has_negative())
+  claim if options.pins.is_empty() { not fails :impossible_pin(_) and not fails :weak_pin(_) }
   claim if succeeds {
     (saved, sources) = result
     saved.size == rows.size and sources.size == rows.size and every row, cells in saved {

@@ -1,6 +1,9 @@
 // What it means for a repair to be the best one. Like rules.stet, this is only for claims.
 
-import ./rules { has_plain_gaps, keeps_confirmed, keeps_order, keeps_pin, keeps_pins, keeps_within }
+import ./rules {
+  has_plain_gaps, keeps_confirmed, keeps_order, keeps_pin, keeps_pins, keeps_within,
+  is_first_weak_pin, lists_slips, stretch_count,
+}
 import ./scoring { Options }
 import ./slips { Slip }
 
@@ -150,6 +153,22 @@ pub spec fn Puzzle.can_keep_above(self, row: Int) -> Bool {
   any rival: List<Size?> { @is_orderly(rival) and @keeps_pins_above(rival, row) }
 }
 
+// This is the topmost pinned row whose pins can't be kept along with those above it.
+pub spec fn Puzzle.is_impossible_pin(self, row: Int) -> Bool {
+  opaque
+
+  (any pin in @options.pins { pin.row == row })
+    and @can_keep_above(row)
+    and not @can_keep_above(row + 1)
+}
+
+// No repair keeps the pins along with the other rules.
+pub spec fn Puzzle.is_impossible(self) -> Bool {
+  opaque
+
+  every rival: List<Size?> { not @allows(rival) }
+}
+
 // No repair that could be chosen has a value that scores below 0, outside the confirmed rows.
 pub spec fn Puzzle.weighs_no_negative(self) -> Bool {
   opaque
@@ -212,8 +231,43 @@ pub spec fn Puzzle.is_best_fenced(self, sources: [Size?]) -> Bool {
   any draft: List<Size?> { @is_best_draft(draft) and @is_best_within(sources, draft) }
 }
 
-// Giving rows start..end the values from row + offset would gain the margin. Values don't leave
-// those rows, so the gap at one end is left empty. This doesn't use Worth, so it also checks that.
+// The repair that's chosen has a slip that doesn't gain its margins. This is the topmost pinned row
+// in the topmost such slip.
+pub spec fn Puzzle.is_weak_pin(self, row: Int) -> Bool {
+  opaque
+
+  any sources: List<Size?> {
+    @allows(sources) and @is_best_fenced(sources) and any slips: List<Slip> {
+      @describes(slips, sources) and is_first_weak_pin(row, slips, @options)
+    }
+  }
+}
+
+pub spec fn row_gain_of(puzzle: Puzzle, sources: [Size?], row: Int) -> Int {
+  puzzle.value_worth(source_at(sources, row), row).score - puzzle.fit(row, row)
+}
+
+pub spec fn gain_of(puzzle: Puzzle, sources: [Size?], start: Int, end: Int) -> Int {
+  range_list(start, end).sum(row => row_gain_of(puzzle, sources, row))
+}
+
+// The gain of the slip in rows start..end, after its charges.
+pub spec fn net_gain(puzzle: Puzzle, sources: [Size?], start: Int, end: Int) -> Int {
+  changes = stretch_count(sources, start, end) + if end < puzzle.size() { 1 } else { 0 }
+  gain_of(puzzle, sources, start, end) - changes * puzzle.options.change_cost
+}
+
+// These are the repair's slips, each with its true gain.
+pub spec fn Puzzle.describes(self, slips: [Slip], sources: [Size?]) -> Bool {
+  lists_slips(slips, sources) and every slip in slips {
+    slip.stretches.size == stretch_count(sources, slip.start, slip.end)
+      and slip.gain == net_gain(self, sources, slip.start, slip.end)
+  }
+}
+
+// Giving rows start..end the values from row + offset would gain the margin, and none of them is
+// confirmed or pinned. Values don't leave those rows, so the gap at one end is left empty. This
+// doesn't use Worth, so it also checks that.
 pub spec fn Puzzle.is_clear_slip(self, start: Int, end: Int, offset: Int) -> Bool {
   distance = max(offset, -offset)
   gain = range_list(start, end).sum(row => @shift_gain(start, end, offset, row))
@@ -223,6 +277,7 @@ pub spec fn Puzzle.is_clear_slip(self, start: Int, end: Int, offset: Int) -> Boo
     and 0 < distance <= @options.max_offset
     and distance < end - start
     and (every row in @options.confirmed { not (start <= row < end) })
+    and (every pin in @options.pins { not (start <= pin.row < end) })
     and gain - changes * @options.change_cost >= @options.margin
 }
 

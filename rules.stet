@@ -224,6 +224,25 @@ pub spec fn clears_margin(slips: [Slip], options: Options) -> Bool {
   }
 }
 
+pub spec fn is_weak(slip: Slip, options: Options) -> Bool {
+  slip.gain < options.margin * slip.stretches.size
+}
+
+pub spec fn has_pin(pins: [Pin], start: Int, end: Int) -> Bool {
+  any pin in pins { start <= pin.row < end }
+}
+
+// This is the topmost pinned row in the topmost slip that doesn't gain its margins.
+pub spec fn is_first_weak_pin(row: Int, slips: [Slip], options: Options) -> Bool {
+  any at, slip in slips {
+    is_weak(slip, options)
+      and (every above in 0..at { not is_weak(slips[above], options) })
+      and slip.start <= row < slip.end
+      and has_pin(options.pins, row, row + 1)
+      and not has_pin(options.pins, slip.start, row)
+  }
+}
+
 // The cell in the preview is the row's own, unless it's in the block. Then it's the source's.
 pub spec fn shows_cell<Cell>(
   shown: Cell?,

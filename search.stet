@@ -8,12 +8,18 @@
 // margins, since the same path without that slip would be better. The exception is a slip that a
 // pin needs: at a pinned row, the paths that break the pin are dropped.
 
-part proofs/search, proofs/path, proofs/best, proofs/overflow
+part proofs/search, proofs/path, proofs/best, proofs/pins, proofs/overflow
 
-import ./pins { Demand, ImpossiblePin, demands_of, topmost_pin }
-import ./proofs/walk { next_value, next_value_keeps_up }
+import ./pins { Demand, ImpossiblePin, demands_of, is_admitted, stands_for, topmost_pin }
+import ./proofs/walk {
+  Walk, is_position, is_reachable, is_sound, leads_to, next_value, next_value_keeps_up,
+  orderly_walks, step, step_extends, step_reaches, top_reaches, walk_at, walk_ignores_lower_rows,
+  walk_to, whole_walk_is_orderly, with_choice,
+}
 import ./ranking { Puzzle, Worth, puzzle_of, source_at }
-import ./rules { carries_on, has_plain_gaps, keeps_confirmed, keeps_order, keeps_within }
+import ./rules {
+  carries_on, has_plain_gaps, keeps_confirmed, keeps_order, keeps_pin, keeps_within, pins_admit,
+}
 import ./scoring { Options }
 
 // A gap is a run of leave_empty or a run of set_aside, and never both. Together they would just
@@ -54,16 +60,24 @@ pub fn best_sources(
 
   require options.confirmed.all(row => 0 <= row < row_count)
   claim if succeeds { puzzle.allows(result) and puzzle.is_best(result) }
+  claim if fails pin { puzzle.is_impossible_pin(pin.row) }
 
-  if topmost_pin(options.pins, row => row < 0) is some(row) { fail ImpossiblePin { row } }
   is_confirmed = marked(row_count, options.confirmed)
+  if topmost_pin(options.pins, row => row < 0) is some(row) {
+    proof stray_pin_is_impossible(puzzle, row)
+    fail ImpossiblePin { row }
+  }
+
   demands = demands_of(options.pins)
 
   // No value can cross a confirmed row, so the rows between two of them are searched by themselves.
+  prove stands_for(demands, options.pins)
   var sources = List<Size?>()
   proof nothing_is_best(puzzle, sources)
+  proof no_pins_are_kept(puzzle, 0)
   for end, is_fixed in is_confirmed {
     invariant puzzle.is_best(sources) and is_edge(puzzle, sources.size - 1)
+    invariant puzzle.keeps_pins_above(sources, sources.size) and puzzle.can_keep_above(sources.size)
     invariant every row in 0..end {
       if is_confirmed[row] { row < sources.size and sources[row] == row }
     }
@@ -73,7 +87,14 @@ pub fn best_sources(
       and has_plain_gaps(sources)
 
     if not is_fixed { continue }
+    prove sources.size <= end <= puzzle.size()
+    prove is_edge(puzzle, end)
+    prove stands_for(demands, puzzle.options.pins)
+    prove is_sound(puzzle)
+    prove Band { puzzle, demands, start: sources.size, end }.is_open()
     extend_to(edit sources, end, row_count, options, demands, score)
+    prove puzzle.keeps_pins_above(sources, end) and puzzle.can_keep_above(end)
+    proof confirmed_row_is_pinned(puzzle, demands, end)
     if demands.get(end) is some(demand) and not demand.admits(end) {
       fail ImpossiblePin { row: end }
     }
@@ -81,8 +102,13 @@ pub fn best_sources(
     sources.push(end)
   }
 
+  prove Band { puzzle, demands, start: sources.size, end: row_count }.is_open()
   extend_to(edit sources, row_count, row_count, options, demands, score)
-  if topmost_pin(options.pins, row => row >= row_count) is some(row) { fail ImpossiblePin { row } }
+  if topmost_pin(options.pins, row => row >= row_count) is some(row) {
+    proof stray_pin_is_impossible(puzzle, row)
+    fail ImpossiblePin { row }
+  }
+
   sources
 }
 
@@ -106,7 +132,12 @@ fn extend_to(
   demands: Map<Int, Demand>,
   score: pure fn(Size, Size) -> Int,
 ) fails ImpossiblePin {
-  spec band = Band { puzzle: puzzle_of(row_count, options, score), start: old sources.size, end }
+  spec band = Band {
+    puzzle: puzzle_of(row_count, options, score),
+    demands,
+    start: old sources.size,
+    end,
+  }
 
   require sources.size <= end <= row_count
   require sources.is_empty() or sources[sources.size - 1] == sources.size - 1
@@ -122,6 +153,8 @@ fn extend_to(
   }
 
   claim if succeeds { band.stays_best(old sources, sources) }
+  claim if succeeds { band.stays_pinned(old sources, sources) }
+  claim if fails pin { band.explains(pin.row) }
 
   start = sources.size
   if start == end {
@@ -134,6 +167,7 @@ fn extend_to(
   sources.append(trace_back(start, end, grid))
   proof path_extends(band, grid, old sources, sources)
   proof path_is_best(band, grid, old sources, sources)
+  proof path_is_pinned(band, grid, old sources, sources)
 }
 
 // Searches rows start..end. Here and in the Grid, rows count from start.
@@ -145,10 +179,11 @@ fn explore(
   demands: Map<Int, Demand>,
   score: pure fn(Size, Size) -> Int,
 ) -> Grid fails ImpossiblePin {
-  spec band = Band { puzzle: puzzle_of(row_count, options, score), start, end }
+  spec band = Band { puzzle: puzzle_of(row_count, options, score), demands, start, end }
 
   require start < end <= row_count
   claim if succeeds { band.is_explored(result) }
+  claim if fails pin { band.explains(pin.row) }
 
   prove has_int_scores(band.puzzle)
 
@@ -164,12 +199,15 @@ fn explore(
   var here = List.filled(width, Paths {}), below = List.filled(width, Paths {})
   here[reach].placed = Merit {}
 
+  proof start_is_reached(band)
   for row in 0..size {
     invariant here.size == width and below.size == width and trails.size == (size + 1) * width
     invariant band.has_arrivals(here, start + row)
+    invariant band.is_reached(start + row)
     invariant every paths in here { paths.set_aside is none }
     invariant every paths in below { paths == Paths {} }
     invariant band.has_trails(trails, start + row, start)
+    invariant row == 0 or band.is_reached(start + row - 1)
 
     proof row_is_begun(band, below, start + row)
     for offset in max(-reach, -row)..min(reach, size - row) + 1 {
@@ -198,14 +236,16 @@ fn explore(
         trail.before_place = before.last_move
         fit = score(start + row + offset, start + row)
         below[at].placed = before.merit.map(merit => merit.with_row(fit, offset != 0))
-        prove worth_of(below[at].placed) == band.bests(start + row + 1, source + 1).placed
+        prove band.kept(start + row, source, worth_of(below[at].placed))
+          == band.bests(start + row + 1, source + 1).placed
       }
 
       if offset > -reach {
         before = paths.best_to_leave_empty()
         trail.before_leave_empty = before.last_move
         below[at - 1].left_empty = before.merit.map(merit => merit.with_row(0, true))
-        prove worth_of(below[at - 1].left_empty) == band.bests(start + row + 1, source).left_empty
+        prove band.kept(start + row, none, worth_of(below[at - 1].left_empty))
+          == band.bests(start + row + 1, source).left_empty
       }
 
       if offset < reach {
@@ -218,10 +258,15 @@ fn explore(
       proof trail_is_added(band, old_trails, trails, start + row, source)
     }
 
-    proof row_is_finished(band, below, start + row)
+    spec unpinned = below
     if demands.get(start + row) is some(demand) {
       keep_demand(edit below, demand, start + row - reach)
+      proof row_is_finished(band, unpinned, below, start + row)
+      proof pinned_row_is_passed(band, below, start + row)
       if below.all(paths => paths == Paths {}) { fail ImpossiblePin { row: start + row } }
+    } else {
+      proof row_is_finished(band, unpinned, below, start + row)
+      proof free_row_is_passed(band, start + row)
     }
 
     swap(edit here, edit below)
@@ -251,13 +296,19 @@ fn explore(
   best = here[reach].best_after(last_gap)
 
   // The last row's pin leaves it empty with values left over, which would just throw them out.
-  if best.merit is none { fail ImpossiblePin { row: end - 1 } }
+  if best.merit is none {
+    proof dead_end_is_explained(band)
+    fail ImpossiblePin { row: end - 1 }
+  }
+
   Grid { reach, trails, last_move: best.last_move }
 }
 
 // Drops the paths that break a pin on the row that they've just passed. A path that's at index 0,
 // and ends by placing a value, has placed `first_source`.
 fn keep_demand(edit arrivals: List<Paths>, demand: Demand, first_source: Int) {
+  claim is_filtered(arrivals, old arrivals, demand, first_source)
+
   for at in 0..arrivals.size {
     if not demand.admits(first_source + at) { arrivals[at].placed = none }
     if not demand.admits(none) { arrivals[at].left_empty = none }

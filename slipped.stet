@@ -7,13 +7,15 @@ import ./fences { fenced_sources }
 import ./pins { topmost_pin }
 import ./preview { extra_cells, realigned }
 import ./proofs/clear_slip { best_finds_clear_slips }
-import ./proofs/margin { best_clears_margin, gain_of, row_gain_of }
+import ./proofs/margin { best_clears_margin, weak_pin_is_named, weak_slips_have_pins }
 import ./proofs/negative { repairs_have_no_negative }
-import ./ranking { puzzle_of }
+import ./proofs/refusals { pin_refusals_are_true }
+import ./ranking { gain_of, puzzle_of, row_gain_of }
 import ./rules {
-  accounts_for_rows, block_score, cell_score, clears_margin, fills_holes, has_plain_gaps,
-  is_faithful, is_first_short_row, is_stray_confirmed, keeps_confirmed, keeps_order, keeps_within,
-  lists_extra, lists_misfits, lists_missing, lists_slips, only_column, row_gain, slip_gain,
+  accounts_for_rows, block_score, cell_score, clears_margin, fills_holes, has_pin, has_plain_gaps,
+  is_faithful, is_first_short_row, is_first_weak_pin, keeps_pins, is_stray_confirmed,
+  keeps_confirmed, keeps_order, keeps_within, lists_extra, lists_misfits, lists_missing,
+  lists_slips, only_column, row_gain, slip_gain,
 }
 import ./scoring
 import ./search { marked }
@@ -104,13 +106,18 @@ pub fn repair_column<Cell: Copy>(
   spec is_well_formed =
     rows.all(row => column < row.size) and options.confirmed.all(row => 0 <= row < rows.size)
 
-  claim succeeds == (is_well_formed and not puzzle.has_negative())
+  claim (succeeds or fails :impossible_pin(_) or fails :weak_pin(_))
+    == (is_well_formed and not puzzle.has_negative())
+  claim if options.pins.is_empty() { succeeds == (is_well_formed and not puzzle.has_negative()) }
   claim never fails :empty_block
   claim if fails :short_row(row) { is_first_short_row(row, rows, column + 1) }
   claim if fails :no_such_row(row) { is_stray_confirmed(row, options.confirmed, rows.size) }
   claim if fails :negative_score(row, source) {
     is_well_formed and puzzle.is_first_negative(source, row)
   }
+
+  claim if fails :impossible_pin(row) { puzzle.is_impossible() and puzzle.is_impossible_pin(row) }
+  claim if fails :weak_pin(row) { puzzle.is_weak_pin(row) }
 
   claim if succeeds { is_faithful(result, rows, only_column(column), options) }
   claim if succeeds { puzzle.weighs_no_negative() }
@@ -154,13 +161,18 @@ pub fn repair_block<Cell: Copy>(
     and rows.all(row => block.end <= row.size)
     and options.confirmed.all(row => 0 <= row < rows.size)
 
-  claim succeeds == (is_well_formed and not puzzle.has_negative())
+  claim (succeeds or fails :impossible_pin(_) or fails :weak_pin(_))
+    == (is_well_formed and not puzzle.has_negative())
+  claim if options.pins.is_empty() { succeeds == (is_well_formed and not puzzle.has_negative()) }
   claim if fails :empty_block { block.end <= block.start }
   claim if fails :short_row(row) { is_first_short_row(row, rows, block.end) }
   claim if fails :no_such_row(row) { is_stray_confirmed(row, options.confirmed, rows.size) }
   claim if fails :negative_score(row, source) {
     is_well_formed and puzzle.is_first_negative(source, row)
   }
+
+  claim if fails :impossible_pin(row) { puzzle.is_impossible() and puzzle.is_impossible_pin(row) }
+  claim if fails :weak_pin(row) { puzzle.is_weak_pin(row) }
 
   claim if succeeds { is_faithful(result, rows, block, options) }
   claim if succeeds { puzzle.weighs_no_negative() }
@@ -213,12 +225,17 @@ pub fn align(row_count: Size, options: Options, score: pure fn(Size, Size) -> In
   spec puzzle = puzzle_of(row_count, options, score)
   spec is_well_formed = options.confirmed.all(row => 0 <= row < row_count)
 
-  claim succeeds == (is_well_formed and not puzzle.has_negative())
+  claim (succeeds or fails :impossible_pin(_) or fails :weak_pin(_))
+    == (is_well_formed and not puzzle.has_negative())
+  claim if options.pins.is_empty() { succeeds == (is_well_formed and not puzzle.has_negative()) }
   claim never fails :empty_block, not fails :short_row(_)
   claim if fails :no_such_row(row) { is_stray_confirmed(row, options.confirmed, row_count) }
   claim if fails :negative_score(row, source) {
     is_well_formed and puzzle.is_first_negative(source, row)
   }
+
+  claim if fails :impossible_pin(row) { puzzle.is_impossible() and puzzle.is_impossible_pin(row) }
+  claim if fails :weak_pin(row) { puzzle.is_weak_pin(row) }
 
   claim if succeeds {
     result.sources.size == row_count and keeps_order(result.sources, 0, row_count)
@@ -227,6 +244,7 @@ pub fn align(row_count: Size, options: Options, score: pure fn(Size, Size) -> In
   claim if succeeds { lists_extra(result.extra, result.sources) }
   claim if succeeds { lists_missing(result.missing, result.sources) }
   claim if succeeds { keeps_confirmed(result.sources, options.confirmed) }
+  claim if succeeds { keeps_pins(result.sources, options.pins) }
   claim if succeeds { keeps_within(result.sources, options.max_offset) }
   claim if succeeds { has_plain_gaps(result.sources) }
   claim if succeeds { puzzle.weighs_no_negative() }
@@ -253,6 +271,7 @@ pub fn align(row_count: Size, options: Options, score: pure fn(Size, Size) -> In
 
   refuse_negative_scores(row_count, options, score)
   proof repairs_have_no_negative(puzzle)
+  proof pin_refusals_are_true(puzzle)
 
   sources = fenced_sources(row_count, options, score) catch pin {
     fail Problem.impossible_pin(pin.row)
@@ -262,7 +281,6 @@ pub fn align(row_count: Size, options: Options, score: pure fn(Size, Size) -> In
   extra = unplaced_values(sources)
   misfits = misfit_rows(sources, options, score)
   found = find_slips(sources, options, score)
-  refuse_weak_pins(found, options)
   proof {
     prove every slip in found {
       range_list(slip.start, slip.end).sum(row => row_gain(sources, row, score))
@@ -277,8 +295,10 @@ pub fn align(row_count: Size, options: Options, score: pure fn(Size, Size) -> In
 
     best_clears_margin(puzzle, sources, found)
     best_finds_clear_slips(puzzle, sources, found)
+    weak_pin_is_named(puzzle, sources, found)
   }
 
+  refuse_weak_pins(found, options)
   doubts = options.leeway.map(leeway => find_unsure(sources, leeway, options, score))
   Alignment { slips: found, sources, missing, extra, misfits, unsure: doubts }
 }
@@ -327,6 +347,15 @@ fn refuse_negative_scores(row_count: Size, options: Options, score: pure fn(Size
 
 // Only a pin can make the search choose a slip that doesn't gain its margins.
 fn refuse_weak_pins(found: [Slip], options: Options) fails Problem {
+  claim if fails { fails :weak_pin(row) and has_pin(options.pins, row, row + 1) }
+  claim if weak_slips_have_pins(found, options) {
+    if fails :weak_pin(row) {
+      is_first_weak_pin(row, found, options)
+    } else {
+      clears_margin(found, options)
+    }
+  }
+
   for slip in found {
     if gains_margins(slip, options) { continue }
     if topmost_pin(options.pins, row => slip.start <= row < slip.end) is some(row) {

@@ -10,7 +10,30 @@ spec fn is_edge(puzzle: Puzzle, row: Int) -> Bool {
 }
 
 spec fn Band.is_whole(self) -> Bool {
-  0 <= @start <= @end <= @puzzle.size() and is_edge(@puzzle, @start - 1) and is_edge(@puzzle, @end)
+  0 <= @start <= @end <= @puzzle.size()
+    and is_edge(@puzzle, @start - 1)
+    and is_edge(@puzzle, @end)
+    and @end <= Size.largest()
+    and stands_for(@demands, @puzzle.options.pins)
+}
+
+// The band's rows above this one keep their pins.
+spec fn Band.admits_above(self, sources: [Size?], row: Int) -> Bool {
+  every above in @start..row { @admits(above, source_at(sources, above)) }
+}
+
+proof fn pins_are_demands(band: Band, row: Int, choice: Int?) {
+  require band.is_whole(), band.start <= row <= band.end, 0 <= (choice else 0) <= Size.largest()
+  claim band.admits(row, choice) == pins_admit(band.puzzle.options.pins, row, choice)
+}
+
+proof fn rival_is_admitted(band: Band, rival: [Size?], row: Int) {
+  require band.is_whole(), band.start <= row <= band.end, band.puzzle.keeps_pins_above(rival, row)
+  claim band.admits_above(rival, row)
+
+  prove every above in band.start..row { band.admits(above, source_at(rival, above)) } by {
+    pins_are_demands(band, above, source_at(rival, above))
+  }
 }
 
 // The best that a path can be worth as it starts to give this row this value.
@@ -19,7 +42,7 @@ spec fn Band.best_entry(self, row: Int, source: Int) -> Worth? {
 }
 
 proof fn rival_stays_in_band(band: Band, rival: [Size?], row: Int) {
-  require band.is_whole(), band.puzzle.allows(rival), band.start <= row <= band.end
+  require band.is_whole(), band.puzzle.is_orderly(rival), band.start <= row <= band.end
   claim band.has(row, next_value(rival, row))
   claim if source_at(rival, row) is some(value) {
     band.has(row, value) and (row == band.end or value < band.end)
@@ -51,7 +74,7 @@ spec fn Band.bounds(self, rival: [Size?], row: Int) -> Bool {
 proof fn entry_is_bounded(band: Band, rival: [Size?], row: Int, value: Int) {
   puzzle = band.puzzle
 
-  require band.is_whole(), puzzle.allows(rival), band.start <= row <= band.end
+  require band.is_whole(), puzzle.is_orderly(rival), band.start <= row <= band.end
   require band.bounds(rival, row), source_at(rival, row) == value
 
   claim is_at_most(
@@ -66,7 +89,8 @@ proof fn entry_is_bounded(band: Band, rival: [Size?], row: Int, value: Int) {
 }
 
 proof fn rival_is_bounded(band: Band, rival: [Size?], row: Int) {
-  require band.is_whole(), band.puzzle.allows(rival), band.start <= row <= band.end
+  require band.is_whole(), band.puzzle.is_orderly(rival), band.start <= row <= band.end
+  require band.admits_above(rival, row)
   claim band.bounds(rival, row)
   decreases row - band.start
 
@@ -107,6 +131,7 @@ proof fn band_beats_rival(band: Band, sources: [Size?], rival: [Size?]) {
 
   claim puzzle.worth(rival, sources.size).is_at_most(puzzle.worth(sources, sources.size))
 
+  rival_is_admitted(band, rival, band.end)
   rival_is_bounded(band, rival, band.end)
   entry_is_bounded(band, rival, band.end, band.end)
 }
@@ -161,7 +186,6 @@ proof fn path_is_best(band: Band, grid: Grid, above: [Size?], sources: [Size?]) 
   claim band.stays_best(above, sources)
 
   if not (band.is_whole() and band.puzzle.is_best(above)) { return }
-  end_is_reached(band, grid)
   path_is_worth(band, grid, sources, band.end, band.end, grid.last_move)
   solved_band_is_best(band, above, sources)
 }

@@ -1,9 +1,9 @@
 // The best repair doesn't pass over a clear slip, since mending that as well would be better.
 
-import ../ranking { Puzzle, source_at }
+import ../ranking { Puzzle, row_gain_of, source_at }
 import ../rules { carries_on, has_plain_gaps, keeps_order, lists_slips, stretch_count }
 import ../slips { Slip }
-import ./margin { is_undone, is_whole_slip, row_gain_of, slip_adds }
+import ./margin { is_undone, is_whole_slip, slip_adds }
 
 spec fn is_shifted(sources: [Size?], start: Int, end: Int, offset: Int) -> Bool {
   0 <= start <= end <= sources.size and every row in start..end {

@@ -7,6 +7,7 @@ spec fn has_same_terms(first: Puzzle, second: Puzzle) -> Bool {
     and first.options.max_offset == second.options.max_offset
     and first.options.change_cost == second.options.change_cost
     and first.options.margin == second.options.margin
+    and first.options.pins == second.options.pins
 }
 
 pub proof fn fences_keep_best(
@@ -23,4 +24,31 @@ pub proof fn fences_keep_best(
 
   claim puzzle.allows(sources)
   claim puzzle.is_best_within(sources, draft) and puzzle.is_best_within(sources, sources)
+}
+
+// The draft is allowed within its own fences, so only the first search can fail.
+pub proof fn fences_keep_pins(puzzle: Puzzle, fenced: Puzzle, draft: [Size?], fences: [Int]) {
+  require fenced.scores == puzzle.scores, fenced.options.pins == puzzle.options.pins
+  require fenced.options.max_offset == puzzle.options.max_offset,
+    fenced.options.confirmed == puzzle.options.confirmed + fences
+  require draft.size <= Size.max_items()
+  require fences.is_empty() or puzzle.is_best_draft(draft)
+  require every row in fences { 0 <= row < puzzle.size() and is_beside_slip(draft, row) }
+
+  claim every row: Int {
+    if fenced.is_impossible_pin(row) { puzzle.is_impossible_pin(row) }
+  }
+
+  if fences.is_empty() {
+    prove every rival: List<Size?> { fenced.is_orderly(rival) == puzzle.is_orderly(rival) }
+    prove every row: Int { fenced.can_keep_above(row) == puzzle.can_keep_above(row) }
+    prove every row: Int {
+      fenced.can_keep_above(row + 1) == puzzle.can_keep_above(row + 1)
+    }
+
+    return
+  }
+
+  prove fenced.allows(draft)
+  prove every row: Int { fenced.can_keep_above(row + 1) }
 }

@@ -1,25 +1,13 @@
 // The best repair has no slip that gains less than its margins, since the same repair without that
-// slip would be better.
+// slip would be better. So a slip that does gain less has a pin, which keeps it from being undone.
 
-import ../ranking { Puzzle, source_at }
+import ../ranking { Puzzle, gain_of, net_gain, source_at }
 import ../rules {
-  carries_on, clears_margin, has_plain_gaps, keeps_order, lists_slips, stretch_count,
+  carries_on, has_pin, has_plain_gaps, is_first_weak_pin, is_weak, keeps_order, lists_slips,
+  stretch_count,
 }
+import ../scoring { Options }
 import ../slips { Slip }
-
-pub spec fn row_gain_of(puzzle: Puzzle, sources: [Size?], row: Int) -> Int {
-  puzzle.value_worth(source_at(sources, row), row).score - puzzle.fit(row, row)
-}
-
-pub spec fn gain_of(puzzle: Puzzle, sources: [Size?], start: Int, end: Int) -> Int {
-  range_list(start, end).sum(row => row_gain_of(puzzle, sources, row))
-}
-
-// The gain of the slip in rows start..end, after its charges.
-pub spec fn net_gain(puzzle: Puzzle, sources: [Size?], start: Int, end: Int) -> Int {
-  changes = stretch_count(sources, start, end) + if end < puzzle.size() { 1 } else { 0 }
-  gain_of(puzzle, sources, start, end) - changes * puzzle.options.change_cost
-}
 
 // None of rows start..end keeps its value, and the rows on either side do.
 pub spec fn is_whole_slip(sources: [Size?], start: Int, end: Int) -> Bool {
@@ -87,7 +75,7 @@ proof fn undoing_is_allowed(
   start: Int,
   end: Int,
 ) {
-  require puzzle.allows(sources)
+  require puzzle.allows(sources), not has_pin(puzzle.options.pins, start, end)
   require is_whole_slip(sources, start, end), is_undone(undone, sources, start, end)
   claim puzzle.allows(undone)
 
@@ -122,31 +110,47 @@ proof fn slip_clears_margin(puzzle: Puzzle, sources: [Size?], start: Int, end: I
   require puzzle.allows(sources),
     puzzle.is_best_within(sources, sources),
     is_whole_slip(sources, start, end)
+  require not has_pin(puzzle.options.pins, start, end)
 
-  claim count >= 1 and net_gain(puzzle, sources, start, end) >= count * puzzle.options.margin
+  claim net_gain(puzzle, sources, start, end) >= count * puzzle.options.margin
 
   undone = range_list(0, sources.size)
     .map(row => if start <= row < end { Size(row) } else { sources[row] })
   undoing_is_allowed(puzzle, sources, undone, start, end)
   slip_adds(puzzle, sources, undone, start, end)
-  slip_has_stretch(puzzle, sources, start, end)
+}
+
+pub spec fn weak_slips_have_pins(slips: [Slip], options: Options) -> Bool {
+  every slip in slips {
+    slip.stretches.size >= 1
+      and (not is_weak(slip, options) or has_pin(options.pins, slip.start, slip.end))
+  }
 }
 
 pub proof fn best_clears_margin(puzzle: Puzzle, sources: [Size?], slips: [Slip]) {
   require sources.size <= Size.max_items()
   require puzzle.allows(sources),
     puzzle.is_best_within(sources, sources),
-    lists_slips(slips, sources)
-  require every slip in slips {
-    slip.stretches.size == stretch_count(sources, slip.start, slip.end)
-      and slip.gain == net_gain(puzzle, sources, slip.start, slip.end)
-  }
+    puzzle.describes(slips, sources)
 
-  claim clears_margin(slips, puzzle.options)
+  claim weak_slips_have_pins(slips, puzzle.options)
 
   prove every slip in slips {
-    slip.stretches.size >= 1 and slip.gain >= slip.stretches.size * puzzle.options.margin
+    slip.stretches.size >= 1
+      and (not is_weak(slip, puzzle.options) or has_pin(puzzle.options.pins, slip.start, slip.end))
   } by {
-    slip_clears_margin(puzzle, sources, slip.start, slip.end)
+    slip_has_stretch(puzzle, sources, slip.start, slip.end)
+    if not has_pin(puzzle.options.pins, slip.start, slip.end) {
+      slip_clears_margin(puzzle, sources, slip.start, slip.end)
+    }
+  }
+}
+
+pub proof fn weak_pin_is_named(puzzle: Puzzle, sources: [Size?], slips: [Slip]) {
+  require sources.size <= Size.max_items(), slips.size <= Size.max_items()
+  require puzzle.allows(sources), puzzle.is_best_fenced(sources), puzzle.describes(slips, sources)
+
+  claim every row: Int {
+    if is_first_weak_pin(row, slips, puzzle.options) { puzzle.is_weak_pin(row) }
   }
 }

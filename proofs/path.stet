@@ -58,22 +58,6 @@ spec fn Grid.path(self, start: Int, row: Int, source: Int, move: Move) -> List<I
   }
 }
 
-// Leaving each value where it is makes a path, so the end has one.
-proof fn diagonal_is_reached(band: Band, row: Int) {
-  require band.start <= row <= band.end
-  claim band.bests(row, row).placed is not none
-  decreases row - band.start
-
-  if row > band.start { diagonal_is_reached(band, row - 1) }
-}
-
-proof fn end_is_reached(band: Band, grid: Grid) {
-  require band.start <= band.end, band.is_explored(grid)
-  claim band.bests(band.end, band.end).ending_in(grid.last_move) is not none
-
-  diagonal_is_reached(band, band.end)
-}
-
 // A path that exists comes from one that exists, by a move that's allowed.
 proof fn step_back(band: Band, grid: Grid, row: Int, source: Int, move: Move) {
   last = grid.previous(band.start, row, source, move)
@@ -85,6 +69,7 @@ proof fn step_back(band: Band, grid: Grid, row: Int, source: Int, move: Move) {
   claim band.has(row, source) and band.has(last.row, last.source)
   claim earlier.ending_in(last.move) is not none
   claim move is :place or last.move is :place or last.move == move
+  claim move is :set_aside or band.admits(last.row, if move is :place { last.source } else { none })
   claim band.bests(row, source).ending_in(move)
     == added(
       earlier.between(last.move, move, band.puzzle.change_worth(last.source, last.row)),
@@ -114,7 +99,6 @@ proof fn end_leads_back(band: Band, grid: Grid) {
   require band.start <= band.end, band.is_explored(grid)
   claim grid.leads_back(band.start, band.end, band.end, grid.last_move)
 
-  end_is_reached(band, grid)
   path_leads_back(band, grid, band.end, band.end, grid.last_move)
 }
 
@@ -132,7 +116,7 @@ spec fn Band.is_followed(
     and sources[@start..row] == path
 }
 
-// Each row on a path keeps within the limit, and each gap is plain.
+// Each row on a path keeps within the limit and keeps its pins, and each gap is plain.
 proof fn path_is_allowed(
   band: Band,
   grid: Grid,
@@ -154,6 +138,8 @@ proof fn path_is_allowed(
         and (above == 0 or sources[above - 1] is not none or carries_on(sources, value))
     }
   }
+
+  claim band.admits_above(sources, row)
 
   decreases max(row + source - 2 * band.start, 0)
 
@@ -187,7 +173,8 @@ proof fn path_extends(band: Band, grid: Grid, above: [Size?], sources: [Size?]) 
     keeps_within(sources, limit) and has_plain_gaps(sources)
   }
 
-  end_is_reached(band, grid)
+  claim band.admits_above(sources, band.end)
+
   path_is_allowed(band, grid, sources, band.end, band.end, grid.last_move)
 }
 

@@ -3,7 +3,16 @@
 part of search
 
 // Rows start..end, which are searched by themselves.
-spec data Band { puzzle: Puzzle, start: Int, end: Int }
+spec data Band { puzzle: Puzzle, demands: Map<Int, Demand>, start: Int, end: Int }
+
+spec fn Band.admits(self, row: Int, choice: Int?) -> Bool {
+  not (0 <= row <= Size.largest()) or is_admitted(@demands.get(row), choice)
+}
+
+// A path that has just given the row this value is dropped, if that breaks a pin.
+spec fn Band.kept(self, row: Int, choice: Int?, worth: Worth?) -> Worth? {
+  if @admits(row, choice) { worth } else { none }
+}
 
 // Whether a path may be at this row with this as its next value.
 spec fn Band.has(self, row: Int, source: Int) -> Bool {
@@ -22,13 +31,21 @@ spec fn Band.bests(self, row: Int, source: Int) -> Bests {
   if not @has(row, source) { return Bests {} }
   if row == @start and source == @start { return Bests { placed: Worth {} } }
   Bests {
-    placed: added(
-      @bests(row - 1, source - 1).best_before(:place, @puzzle.change_worth(source - 1, row - 1)),
-      @puzzle.value_worth(source - 1, row - 1),
+    placed: @kept(
+      row - 1,
+      source - 1,
+      added(
+        @bests(row - 1, source - 1).best_before(:place, @puzzle.change_worth(source - 1, row - 1)),
+        @puzzle.value_worth(source - 1, row - 1),
+      ),
     ),
-    left_empty: added(
-      @bests(row - 1, source).best_before(:leave_empty, Worth {}),
-      @puzzle.value_worth(none, row - 1),
+    left_empty: @kept(
+      row - 1,
+      none,
+      added(
+        @bests(row - 1, source).best_before(:leave_empty, Worth {}),
+        @puzzle.value_worth(none, row - 1),
+      ),
     ),
     set_aside: @bests(row, source - 1).best_before(:set_aside, Worth {}),
   }
@@ -133,6 +150,7 @@ spec fn Band.is_explored(self, grid: Grid) -> Bool {
     and grid.trails.size == (@end - @start + 1) * (2 * @reach() + 1)
     and @has_trails(grid.trails, @end, @end)
     and @bests(@end, @end).leads(grid.last_move, :place, @puzzle.change_worth(@end, @end))
+    and @bests(@end, @end).ending_in(grid.last_move) is not none
 }
 
 // The paths to a row are all known, but for those that end by setting a value aside.
@@ -147,6 +165,7 @@ spec fn Band.has_arrivals(self, paths: [Paths], row: Int) -> Bool {
 }
 
 // The paths to a row are known as far as they come from positions above it before next_source.
+// Those that break a pin haven't been dropped yet.
 spec fn Band.has_arrivals_before(self, paths: [Paths], row: Int, next_source: Int) -> Bool {
   opaque
 
@@ -155,9 +174,12 @@ spec fn Band.has_arrivals_before(self, paths: [Paths], row: Int, next_source: In
     bests = @bests(row, source)
     found.set_aside is none
       and if @has(row, source) {
-        worth_of(found.placed) == (if source - 1 < next_source { bests.placed } else { none })
-          and worth_of(found.left_empty)
+        @kept(row - 1, source - 1, worth_of(found.placed))
+            == (if source - 1 < next_source { bests.placed } else { none })
+          and @kept(row - 1, none, worth_of(found.left_empty))
             == (if source < next_source { bests.left_empty } else { none })
+      } else {
+        found == Paths {}
       }
   }
 }
@@ -170,15 +192,22 @@ proof fn moves_from(band: Band, row: Int, source: Int) {
   require band.has(row, source)
 
   claim if band.has(row + 1, source + 1) {
-    band.bests(row + 1, source + 1).placed == added(
-      bests.best_before(:place, puzzle.change_worth(source, row)),
-      puzzle.value_worth(source, row),
+    band.bests(row + 1, source + 1).placed == band.kept(
+      row,
+      source,
+      added(
+        bests.best_before(:place, puzzle.change_worth(source, row)),
+        puzzle.value_worth(source, row),
+      ),
     )
   }
 
   claim if band.has(row + 1, source) {
-    band.bests(row + 1, source).left_empty
-      == added(bests.best_before(:leave_empty, Worth {}), puzzle.value_worth(none, row))
+    band.bests(row + 1, source).left_empty == band.kept(
+      row,
+      none,
+      added(bests.best_before(:leave_empty, Worth {}), puzzle.value_worth(none, row)),
+    )
   }
 
   claim if band.has(row, source + 1) {
@@ -202,28 +231,42 @@ proof fn arrivals_are_added(band: Band, before: [Paths], after: [Paths], row: In
   require after.size == before.size == 2 * band.reach() + 1
   require every i in 0..after.size {
     after[i].set_aside == before[i].set_aside
-      and (i == at or after[i].placed == before[i].placed)
+      and ((i == at and source < band.end) or after[i].placed == before[i].placed)
       and (i == at - 1 or after[i].left_empty == before[i].left_empty)
   }
 
   require if source < band.end {
-    worth_of(after[at].placed) == band.bests(row + 1, source + 1).placed
+    band.kept(row, source, worth_of(after[at].placed)) == band.bests(row + 1, source + 1).placed
   }
 
   require if at > 0 {
-    worth_of(after[at - 1].left_empty) == band.bests(row + 1, source).left_empty
+    band.kept(row, none, worth_of(after[at - 1].left_empty))
+      == band.bests(row + 1, source).left_empty
   }
 
   claim band.has_arrivals_before(after, row + 1, source + 1)
 }
 
-proof fn row_is_finished(band: Band, below: [Paths], row: Int) {
+// `after` has just the paths that the demand admits.
+spec fn is_filtered(after: [Paths], before: [Paths], demand: Demand?, first_source: Int) -> Bool {
+  after.size == before.size and every at, paths in after {
+    paths.placed == (if is_admitted(demand, first_source + at) { before[at].placed } else { none })
+      and paths.left_empty == (if is_admitted(demand, none) { before[at].left_empty } else { none })
+      and paths.set_aside == before[at].set_aside
+  }
+}
+
+proof fn row_is_finished(band: Band, unpinned: [Paths], below: [Paths], row: Size) {
   next_source = min(band.end, row + band.reach()) + 1
 
-  require band.start <= row < band.end, band.has_arrivals_before(below, row + 1, next_source)
+  require band.start <= row < band.end, band.has_arrivals_before(unpinned, row + 1, next_source)
+  require is_filtered(below, unpinned, band.demands.get(row), row - band.reach())
 
   claim band.has_arrivals(below, row + 1)
   claim every paths in below { paths.set_aside is none }
+  claim every at, paths in below {
+    band.has(row + 1, row + 1 + at - band.reach()) or paths == Paths {}
+  }
 }
 
 proof fn trail_is_added(band: Band, before: [Trail], after: [Trail], row: Int, source: Int) {
