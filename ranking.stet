@@ -300,3 +300,32 @@ pub spec fn Puzzle.finds_clear_slips(self, slips: [Slip]) -> Bool {
     }
   }
 }
+
+// It's allowed, and gains at most the leeway less than any other repair that is.
+pub spec fn Puzzle.is_contender(self, sources: [Size?], leeway: Int) -> Bool {
+  opaque
+
+  @allows(sources) and every rival: List<Size?> {
+    if @allows(rival) {
+      @gain(rival, rival.size) - leeway <= @gain(sources, sources.size)
+    }
+  }
+}
+
+// Some contender gives the row this value, or leaves it empty if that's none.
+pub spec fn Puzzle.is_contested(self, row: Int, choice: Int?, leeway: Int) -> Bool {
+  opaque
+
+  any rival: List<Size?> {
+    @is_contender(rival, leeway) and source_at(rival, row) == choice
+  }
+}
+
+// Some contender gives the row something other than the proposal does.
+pub spec fn Puzzle.is_unsure(self, row: Int, proposal: [Size?], leeway: Int) -> Bool {
+  opaque
+
+  any rival: List<Size?> {
+    @is_contender(rival, leeway) and source_at(rival, row) != source_at(proposal, row)
+  }
+}

@@ -2,7 +2,7 @@
 // code.
 
 import ./ranking { Puzzle, source_at }
-import ./slipped { Block, Extra, Options, Pin, Repair, Slip, Stretch }
+import ./slipped { Block, Extra, Options, Pin, Repair, Slip, Stretch, Unsure }
 
 // Each value comes from one of the rows start..end, and from below the values that are placed
 // above it. So none is used twice.
@@ -65,6 +65,60 @@ pub spec fn accounts_for_rows(
     fits = source is some(value) and puzzle.fit(value, row) > 0
     puzzle.options.confirmed.has(row)
       or Int(fits) + Int(missing.has(row)) + Int(misfits.has(row)) == 1
+  }
+}
+
+// There's a list just if there's a leeway.
+pub spec fn tells_unsure(unsure: List<Unsure>?, sources: [Size?], puzzle: Puzzle) -> Bool {
+  opaque
+
+  leeway = puzzle.options.leeway else return unsure is none
+  unsure is some(rows) and lists_unsure(rows, sources, puzzle, leeway, sources.size)
+}
+
+// The list has just the unsure rows above `end`, once each and from the top down.
+pub spec fn lists_unsure(
+  unsure: [Unsure],
+  sources: [Size?],
+  puzzle: Puzzle,
+  leeway: Int,
+  end: Int,
+) -> Bool {
+  (every lower in 0..unsure.size {
+    every upper in 0..lower { unsure[upper].row < unsure[lower].row }
+  })
+    and (every entry in unsure {
+      entry.row < end
+        and puzzle.is_unsure(entry.row, sources, leeway)
+        and lists_choices(entry.choices, entry.row, sources, puzzle, leeway)
+    })
+    and every row in 0..end {
+      if puzzle.is_unsure(row, sources, leeway) {
+        any entry in unsure { entry.row == row }
+      }
+    }
+}
+
+// The list has just what the proposal and the contenders give the row.
+pub spec fn lists_choices(
+  choices: [Size?],
+  row: Int,
+  sources: [Size?],
+  puzzle: Puzzle,
+  leeway: Int,
+) -> Bool {
+  opaque
+
+  is_in_order(choices) and every choice: Size? {
+    choices.has(choice)
+      == (choice == source_at(sources, row) or puzzle.is_contested(row, choice, leeway))
+  }
+}
+
+// Missing comes first, and then the values from the top down, once each.
+pub spec fn is_in_order(choices: [Size?]) -> Bool {
+  every lower in 0..choices.size {
+    every upper in 0..lower { (choices[upper] else -1) < (choices[lower] else -1) }
   }
 }
 

@@ -15,7 +15,7 @@ import ./rules {
   accounts_for_rows, block_score, cell_score, clears_margin, fills_holes, has_pin, has_plain_gaps,
   is_faithful, is_first_short_row, is_first_weak_pin, keeps_pins, is_stray_confirmed,
   keeps_confirmed, keeps_order, keeps_within, lists_extra, lists_misfits, lists_missing,
-  lists_slips, only_column, row_gain, slip_gain,
+  lists_slips, only_column, row_gain, slip_gain, tells_unsure,
 }
 import ./scoring
 import ./search { marked }
@@ -122,6 +122,7 @@ pub fn repair_column<Cell: Copy>(
   claim if succeeds { is_faithful(result, rows, only_column(column), options) }
   claim if succeeds { puzzle.weighs_no_negative() }
   claim if succeeds { lists_misfits(result.misfits, result.sources, puzzle) }
+  claim if succeeds { tells_unsure(result.unsure, result.sources, puzzle) }
   claim if succeeds {
     accounts_for_rows(result.missing, result.misfits, result.sources, puzzle)
   }
@@ -177,6 +178,7 @@ pub fn repair_block<Cell: Copy>(
   claim if succeeds { is_faithful(result, rows, block, options) }
   claim if succeeds { puzzle.weighs_no_negative() }
   claim if succeeds { lists_misfits(result.misfits, result.sources, puzzle) }
+  claim if succeeds { tells_unsure(result.unsure, result.sources, puzzle) }
   claim if succeeds {
     accounts_for_rows(result.missing, result.misfits, result.sources, puzzle)
   }
@@ -249,6 +251,7 @@ pub fn align(row_count: Size, options: Options, score: pure fn(Size, Size) -> In
   claim if succeeds { has_plain_gaps(result.sources) }
   claim if succeeds { puzzle.weighs_no_negative() }
   claim if succeeds { lists_misfits(result.misfits, result.sources, puzzle) }
+  claim if succeeds { tells_unsure(result.unsure, result.sources, puzzle) }
   claim if succeeds {
     accounts_for_rows(result.missing, result.misfits, result.sources, puzzle)
   }
@@ -299,7 +302,13 @@ pub fn align(row_count: Size, options: Options, score: pure fn(Size, Size) -> In
   }
 
   refuse_weak_pins(found, options)
-  doubts = options.leeway.map(leeway => find_unsure(sources, leeway, options, score))
+  prove puzzle.allows(sources)
+  doubts = if options.leeway is some(leeway) {
+    find_unsure(sources, leeway, options, score)
+  } else {
+    none
+  }
+
   Alignment { slips: found, sources, missing, extra, misfits, unsure: doubts }
 }
 
