@@ -37,6 +37,79 @@ Munich 80331
 demo/main.stet reads a CSV with a header, and prints all that was found. To try it, use
 `stet build demo/main.stet -o tmp/demo && tmp/demo`.
 
+## Settling a sorted list
+If your list is sorted by town, each code fits every row of its town, so the score can't tell which
+of them lost its code. Give a `leeway`, and the result lists the rows that are `unsure`. Look up the
+middle of a run of them, pin what you find, and call again. Each lookup settles about half the run.
+
+```stet
+import data/slipped { Options, Pin, repair_column }
+
+// This stands for asking the customer. Here no two have the same code.
+table look_up(name: Str) -> Str {
+  "Ada"  => "10115"
+  "Ben"  => "10117"
+  "Cem"  => "10119"
+  "Dora" => "10178"
+  "Emil" => "10179"
+  else   => "unknown"
+}
+
+fn main() {
+  rows: List<List<Text>> = [
+    ["Ada", "Berlin", "10115"],
+    ["Ben", "Berlin", "10119"],
+    ["Cem", "Berlin", "10178"],
+    ["Dora", "Berlin", "10179"],
+    ["Emil", "Berlin", "50667"],
+    ["Finn", "Cologne", "20095"],
+    ["Gina", "Hamburg", ""],
+  ]
+  prefixes = Map<Text, Text>.of_pairs([("Berlin", "10"), ("Cologne", "50"), ("Hamburg", "20")])
+
+  var options = Options { max_offset: 5, change_cost: 5, margin: 10, leeway: 5 }
+  loop {
+    repair = repair_column(rows, 2, options, (code, row) => {
+      if prefixes.get(row[1]) is some(prefix) and code.starts_with(prefix) { 10 } else { 0 }
+    })
+
+    unsure = repair.unsure else panic("there's a leeway")
+    if unsure.is_empty() {
+      for row in repair.filled_with("?") { Console.print(row.join(" ")) }
+      return
+    }
+
+    // Take the middle of the first run of unsure rows.
+    var length = 1
+    while unsure.get(length)?.row == unsure[0].row + length { length += 1 }
+    asked = unsure[length / 2].row
+    Console.print("{unsure.size} rows are unsure, so look up {rows[asked][0]}.")
+
+    // If no row has that code, the source is none, which pins the row as missing.
+    code = look_up(rows[asked][0])
+    options.pins.push(Pin { row: asked, source: rows.find_where(row => row[2] == code) })
+  }
+}
+```
+```text
+5 rows are unsure, so look up Cem.
+2 rows are unsure, so look up Ben.
+Ada Berlin 10115
+Ben Berlin ?
+Cem Berlin 10119
+Dora Berlin 10178
+Emil Berlin 10179
+Finn Cologne 50667
+Gina Hamburg 20095
+```
+- **Start with a `leeway` equal to your `change_cost`.** With less, two holes that lie apart can be
+  proposed as one, with no row listed, since a second hole costs one more change.
+- **A row that isn't listed can still be wrong.** The list only says where repairs that score about
+  as well disagree. If the true repair scores worse than that, or isn't allowed, it isn't counted.
+- **A `weak_pin` calls for a lower `margin` or `change_cost`, or a better score.** Your score gains
+  too little from what you pinned. That happens near the bottom of a sorted list. With the score
+  above, a hole in the last town gains nothing at all, so only a better score will do.
+
 ## Calls
 Rows and columns count from 0, and a range includes its `start` but not its `end`. Cells can be of
 any type that can be copied.
@@ -55,6 +128,8 @@ A call fails with the first `Problem` that applies:
 | `short_row(row)` | This is the first row that's too short to have the suspect columns. |
 | `no_such_row(row)` | This row is confirmed, but doesn't exist. |
 | `negative_score(row, source)` | A value scores below 0 in a row where it may go. `row` is the topmost such row, and `source` is the present row of the topmost such value for it. |
+| `impossible_pin(row)` | No repair is allowed. This is the topmost pinned row whose pins can't be kept along with those above it. A pin that names a row that doesn't exist can't be kept. |
+| `weak_pin(row)` | The repair that's chosen has a slip that doesn't gain its margins. This is the topmost pinned row in the topmost such slip. |
 
 If your file drops trailing blanks, deleting a cell of the last column leaves the last row short.
 **Pad that row with your blank** before you call, since the package won't invent a value.
@@ -65,6 +140,7 @@ that's no better than an empty cell. The row is passed whole, so ignore its susp
 **Keep scores at 0 or above,** as with `max(score, 0)`, or the call fails. That applies wherever a
 value may go: its own row or one within `max_offset`, where neither row is confirmed and no
 confirmed row lies between them. No other score matters, so a confirmed header may score anything.
+Pins don't change which scores matter.
 
 | Option | Meaning |
 |-|-|
@@ -72,6 +148,8 @@ confirmed row lies between them. No other score matters, so a confirmed header m
 | `change_cost` | The charge for each change of offset, whatever its size, including the change back to 0. |
 | `margin` | What a slip's repair must gain for each of its stretches, after those charges. It's at least 1. |
 | `confirmed` | Rows that keep their values, such as a header. No value crosses one. This is optional. |
+| `pins` | What you looked up, in any order, and they may repeat. `Pin { row, source }` says that `row` gets the value that's now in `source`, which may be its own, or is missing if that's none. The repair is chosen from those that keep every pin. A pinned row is scored like any other, so it can be a misfit. This is optional. |
+| `leeway` | How much less than the highest gain a repair may have, and still make a row unsure. It's 0 or more, and never changes the repair. This is optional. |
 
 If a fit scores 10, a `change_cost` of 15 and a `margin` of 30 need five mended rows for a slip that
 runs to the bottom, and six for one that ends sooner. Raise both if values often fit by chance:
@@ -86,16 +164,23 @@ whole. The rows that this spoils are in `misfits`, if their new values score 0.
 | `missing` | The rows that are left without a value. |
 | `extra` | The values that are left without a row, each with its `row` and `cells`. `align` gives just the rows. |
 | `misfits` | The rows whose value scores 0 there after the repair, whether it moved or not, from the top down. Confirmed and missing rows are never listed. It's given even if there are no slips, and has no effect on the repair. |
+| `unsure` | Each `row` to which some contender gives something other than the proposal does, from the top down. Its `choices` are all that the proposal and the contenders give it: none for missing, and then the values' present rows from the top down. It's given even if there are no slips. Without a `leeway` it's none, and not empty. |
 | `sources` | For each row, the row that its value comes from, or none. |
 | `preview` | The repaired table, with none for a missing cell. `filled_with(blank)` fills those in. `align` has no preview. |
+
+A repair is *allowed* if it keeps the first four rules under "What's proved", and your pins. A
+*contender* is an allowed repair whose total gain, after its charges, is at most `leeway` below the
+highest. The margin plays no part in either.
 
 **A long run of misfits may mean that `max_offset` is too small,** and that the repair is only half
 done. Raise it and call again.
 
-Time and memory grow with rows × `max_offset`. A search scores up to 2 × `max_offset` + 1 values
-for each row, and keeps 3 bytes for each. A call checks those scores once and then searches twice, or
-a few more times if the table is noisy. Finding the misfits scores each row once more. A million
-rows with a `max_offset` of 10 and a cheap score took about 1 s.
+Time and memory grow with rows × `max_offset`. A search scores up to 2 × `max_offset` + 1 values for
+each row, and keeps 3 bytes for each. A call checks those scores once and then searches twice, or a
+few more times if the table is noisy. Finding the misfits scores each row once more. A million rows
+with a `max_offset` of 10 and a cheap score took about 0.5 s and 150 MB. A `leeway` scores each
+value twice more, and keeps about 40 bytes for it. With one, a million rows took about 1.7 s and 1
+GB, even with a pin on every row.
 
 ## What's proved
 These are proved for tables of any length, and for a score that could give any answers
@@ -104,21 +189,27 @@ These are proved for tables of any length, and for a score that could give any a
 - Every value is either placed or listed as extra, and never both.
 - Confirmed rows keep their values, and no value moves more than `max_offset` rows.
 - No value is just thrown out of its row: a gap leaves rows empty or sets values aside, not both.
+- The repair keeps every pin.
 - Each slip gains at least the margin, and one margin for each of its stretches.
-- The repair is the best that keeps the first four rules: it has the highest gain, less one margin
-  for each stretch. A tie goes to more stretches, and then to fewer changed rows. The exception is
-  that a slip may stop where one would stop with a margin of 1, even if running on ranks higher.
-- A clear slip is never passed over. If shifting a run of unconfirmed rows by one offset, within
-  `max_offset`, would gain the margin after its charges, then a slip is proposed that overlaps or
-  touches that run.
+- The repair is the best that's allowed: it has the highest gain, less one margin for each stretch.
+  A tie goes to more stretches, and then to fewer changed rows. The exception is that a slip may
+  stop where one would stop with a margin of 1, even if running on ranks higher.
+- A clear slip is never passed over. If shifting a run of rows that aren't confirmed or pinned by
+  one offset, within `max_offset`, would gain the margin after its charges, then a slip is proposed
+  that overlaps or touches that run.
 - The slips, stretches and missing rows are just those in `sources`, and each slip's `gain` is the
   change in its rows' scores, less its charges.
 - The misfits are just the unconfirmed rows whose value scores 0 after the repair. Each unconfirmed
   row has a value that scores above 0, is missing or is a misfit, and just one of the three.
+- With a `leeway`, a row is listed as unsure just when a contender disagrees with the proposal there,
+  and its choices are exact and in order. Without one, `unsure` is none.
 - The preview has each value where `sources` says, and the other columns are unchanged.
   `filled_with` gives that same table, with your blank in just the holes.
-- A call fails for just the four reasons above. Its `Problem` is one that applies, and names the
-  rows that the table above says. It's only `negative_score` if none of the other three applies.
+- A call fails for just the six reasons above. Its `Problem` is one that applies, and names the
+  rows that the table above says. It's only `negative_score` if none of the first three applies,
+  and only about a pin if none of the first four does.
+- A pin is only called impossible if no repair is allowed. It's only called weak if a repair that's
+  the best, in the sense above, has such a slip. Where repairs tie, another may not have one.
 - If a call succeeds, then no repair that it could have chosen has a value that scores below 0,
   outside the confirmed rows.
 - Every call ends, and none panics unless your score does. `align` only asks your score about rows
@@ -132,15 +223,16 @@ These are proved for tables of any length, and for a score that could give any a
 - "Best" and `gain` go by your score, where a row that's left empty scores 0. The best repair may
   not be what really happened to the table, and it may move values that were right.
 
-`stet add` still reports 24 unproved guards, since it doesn't use these claims. They stay in your
+`stet add` still reports 32 unproved guards, since it doesn't use these claims. They stay in your
 build as run-time checks, and the last rule above says that only that overflow can fail.
 
 **Only tested:** that planted deletions and insertions are found in exactly their rows, that
 scattered typos aren't taken for a slip, that a slip can be repaired without the others, that your
 score is only asked about a value where it may go, which of the first three `Problem`s comes first,
-the wording of each, and that a million rows can be repaired. So is this: a slip that has one
-stretch with a margin of 1, and gains your margin, is proposed over just the same rows, and so
-doesn't run on to join the next. A slip of several stretches may run on. The tests also compare the
-search with every possible repair of up to six rows, and with a plain search of 80 rows that have
-repeated values and confirmed rows. The time, memory and number of searches above were measured by
-hand.
+the wording of each, that a `leeway` doesn't change the repair, that eight lookups settle a hole in
+a town of 200 rows, and that a million rows can be repaired, with or without pins and a `leeway`. So
+is this: a slip that has one stretch with a margin of 1, and gains your margin, is proposed over
+just the same rows, and so doesn't run on to join the next. A slip of several stretches may run on.
+The tests also compare the search with every possible repair of up to six rows, and with a plain
+search of 80 rows that have repeated values and confirmed rows. They do the same for pins and unsure
+rows, on shorter tables. The time, memory and number of searches above were measured by hand.
