@@ -1,8 +1,8 @@
 // What it means for a repair to be the best one. Like rules.stet, this is only for claims.
 
 import ./rules {
-  has_plain_gaps, keeps_confirmed, keeps_order, keeps_pin, keeps_pins, keeps_within,
-  is_first_weak_pin, lists_slips, stretch_count,
+  has_plain_gaps, is_first_weak_pin, keeps_confirmed, keeps_order, keeps_pin, keeps_pins,
+  keeps_within, lists_slips, stretch_count,
 }
 import ./scoring { Options }
 import ./slips { Slip }

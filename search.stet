@@ -13,13 +13,11 @@ part proofs/search, proofs/path, proofs/best, proofs/pins, proofs/overflow
 import ./pins { Demand, ImpossiblePin, demands_of, is_admitted, stands_for, topmost_pin }
 import ./proofs/walk {
   Walk, is_position, is_reachable, is_sound, leads_to, next_value, next_value_keeps_up,
-  orderly_walks, step, step_extends, step_reaches, top_reaches, walk_at, walk_ignores_lower_rows,
-  walk_to, whole_walk_is_orderly, with_choice,
+  orderly_walks, step, step_extends, step_reaches, walk_ignores_lower_rows, walk_to,
+  whole_walk_is_orderly, with_choice,
 }
 import ./ranking { Puzzle, Worth, puzzle_of, source_at }
-import ./rules {
-  carries_on, has_plain_gaps, keeps_confirmed, keeps_order, keeps_pin, keeps_within, pins_admit,
-}
+import ./rules { carries_on, has_plain_gaps, keeps_order, keeps_within, pins_admit }
 import ./scoring { Options }
 
 // A gap is a run of leave_empty or a run of set_aside, and never both. Together they would just

@@ -7,15 +7,15 @@ import ./fences { fenced_sources }
 import ./pins { topmost_pin }
 import ./preview { extra_cells, realigned }
 import ./proofs/clear_slip { best_finds_clear_slips }
-import ./proofs/margin { best_clears_margin, weak_pin_is_named, weak_slips_have_pins }
+import ./proofs/margin { best_clears_margin, weak_slips_have_pins }
 import ./proofs/negative { repairs_have_no_negative }
 import ./proofs/refusals { pin_refusals_are_true }
 import ./ranking { gain_of, puzzle_of, row_gain_of }
 import ./rules {
   accounts_for_rows, block_score, cell_score, clears_margin, fills_holes, has_pin, has_plain_gaps,
-  is_faithful, is_first_short_row, is_first_weak_pin, keeps_pins, is_stray_confirmed,
-  keeps_confirmed, keeps_order, keeps_within, lists_extra, lists_misfits, lists_missing,
-  lists_slips, only_column, row_gain, slip_gain, tells_unsure,
+  is_faithful, is_first_short_row, is_first_weak_pin, is_stray_confirmed, keeps_confirmed,
+  keeps_order, keeps_pins, keeps_within, lists_extra, lists_misfits, lists_missing, lists_slips,
+  only_column, row_gain, slip_gain, tells_unsure,
 }
 import ./scoring
 import ./search { marked }
@@ -298,11 +298,9 @@ pub fn align(row_count: Size, options: Options, score: pure fn(Size, Size) -> In
 
     best_clears_margin(puzzle, sources, found)
     best_finds_clear_slips(puzzle, sources, found)
-    weak_pin_is_named(puzzle, sources, found)
   }
 
   refuse_weak_pins(found, options)
-  prove puzzle.allows(sources)
   doubts = if options.leeway is some(leeway) {
     find_unsure(sources, leeway, options, score)
   } else {

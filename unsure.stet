@@ -8,8 +8,8 @@ part proofs/layers, proofs/unsure, proofs/choices
 
 import ./pins { Demand, demands_of, is_admitted, stands_for }
 import ./proofs/walk {
-  Walk, is_position, is_reachable, is_sound, leads_to, orderly_ends, orderly_steps, step,
-  step_extends, step_reaches, top_reaches, walk_at, whole_walk_is_orderly, with_choice,
+  Walk, is_position, is_reachable, is_sound, leads_to, orderly_steps, step, step_extends,
+  step_reaches, top_reaches, walk_at, whole_walk_is_orderly,
 }
 import ./ranking { Puzzle, puzzle_of, source_at }
 import ./rules { is_in_order, lists_choices, lists_unsure, pins_admit }
@@ -121,22 +121,12 @@ fn windows_of(is_confirmed: [Bool], max_offset: NonNegative) -> List<Window> {
   row_count = is_confirmed.size
   var windows = List<Window>(), start: Size = 0, end: Size = 0
   for row in 0..row_count + 1 {
-    invariant windows.size == row and every above, window in windows {
-      window.first <= window.last <= row_count and window.is_widest(is_confirmed, max_offset, above)
-    }
-
     invariant start <= row and start <= end <= row_count and (start == 0 or is_confirmed[start - 1])
     invariant row <= end + 1 and every between in start..end { not is_confirmed[between] }
-    invariant row == 0 or end == row_count or is_confirmed[end]
 
     if row > 0 and is_confirmed[row - 1] { start = row }
     end = max(end, row)
-    while end < row_count and not is_confirmed[end] {
-      invariant row <= end <= row_count
-        and every between in start..end { not is_confirmed[between] }
-
-      end += 1
-    }
+    while end < row_count and not is_confirmed[end] { end += 1 }
 
     windows.push(Window {
       first: max(start, row - max_offset),
@@ -171,12 +161,6 @@ fn moves_of(
   var gains = List.filled(here.last - here.first + 1, Gains {})
   for at in 0..gains.size {
     invariant gains.size == here.last - here.first + 1
-    invariant every done in 0..at {
-      is_move(gains[done], here.first + done, row, below, is_confirmed, demand, fits)
-    }
-
-    invariant every left in at..gains.size { gains[left] == Gains {} }
-    invariant Layer { first: here.first, gains }.is_one_row()
 
     source = here.first + at
     if below.first <= source + 1 <= below.last and admits(demand, source) {
@@ -205,8 +189,6 @@ fn last_rests(window: Window, row_count: Size) -> Layer {
 
 // The most that a row and those below it can gain, by what was done with the row above it.
 fn rests_before(moves: Layer, below: Layer, change_cost: NonNegative) -> Layer {
-  spec is_small = moves.is_one_row() and below.is_within(Size.largest())
-
   claim result.is_rests(moves, below, change_cost)
 
   charge = -i128(change_cost)
@@ -215,9 +197,7 @@ fn rests_before(moves: Layer, below: Layer, change_cost: NonNegative) -> Layer {
   // This is for setting the next value aside, and placing a later one.
   var skipping: i128? = none
   for at in reverse 0..gains.size {
-    invariant gains.size == moves.gains.size
     invariant exact(skipping) == later_gain(moves, below, moves.first + at)
-    invariant if is_small { is_within(exact(skipping), Size.largest() + 1) }
     invariant every done in at..gains.size {
       is_rest(gains[done], moves, below, change_cost, moves.first + done)
     }
@@ -230,8 +210,6 @@ fn rests_before(moves: Layer, below: Layer, change_cost: NonNegative) -> Layer {
       left_empty: higher(sum(placing, charge), emptying),
     }
 
-    prove exact(placing) == placing_gain(moves, below, source)
-    prove is_rest(gains[at], moves, below, change_cost, source)
     skipping = higher(skipping, placing)
   }
 
@@ -240,8 +218,6 @@ fn rests_before(moves: Layer, below: Layer, change_cost: NonNegative) -> Layer {
 
 // The most that a row and those above it can gain, by what's done with that row.
 fn leads_after(moves: Layer, above: Layer, change_cost: NonNegative) -> Layer {
-  spec is_small = moves.is_one_row() and above.is_within(Size.largest())
-
   claim result.is_leads(moves, above, change_cost)
 
   charge = -i128(change_cost)
@@ -252,7 +228,6 @@ fn leads_after(moves: Layer, above: Layer, change_cost: NonNegative) -> Layer {
   for at, move in moves.gains {
     invariant gains.size == moves.gains.size + 1 and gains[moves.gains.size].left_empty is none
     invariant exact(skipped) == earlier_gain(above, moves.first, moves.first + at)
-    invariant if is_small { is_within(exact(skipped), Size.largest()) }
     invariant every done in 0..at + 1 {
       exact(gains[done].placed) == lead_gain(moves, above, change_cost, moves.first + done, false)
     }
@@ -266,11 +241,6 @@ fn leads_after(moves: Layer, above: Layer, change_cost: NonNegative) -> Layer {
     entry = higher(lead.placed, sum(higher(lead.left_empty, skipped), charge))
     gains[at + 1].placed = sum(entry, move.placed)
     gains[at].left_empty = sum(higher(lead.placed, lead.left_empty), move.left_empty)
-    prove exact(entry) == entry_gain(moves, above, change_cost, moves.first + at)
-    prove exact(gains[at + 1].placed)
-      == lead_gain(moves, above, change_cost, moves.first + at + 1, false)
-    prove exact(gains[at].left_empty)
-      == lead_gain(moves, above, change_cost, moves.first + at, true)
     skipped = higher(skipped, lead.placed)
   }
 

@@ -22,18 +22,9 @@ spec fn Band.admits_above(self, sources: [Size?], row: Int) -> Bool {
   every above in @start..row { @admits(above, source_at(sources, above)) }
 }
 
-proof fn pins_are_demands(band: Band, row: Int, choice: Int?) {
-  require band.is_whole(), band.start <= row <= band.end, 0 <= (choice else 0) <= Size.largest()
-  claim band.admits(row, choice) == pins_admit(band.puzzle.options.pins, row, choice)
-}
-
 proof fn rival_is_admitted(band: Band, rival: [Size?], row: Int) {
   require band.is_whole(), band.start <= row <= band.end, band.puzzle.keeps_pins_above(rival, row)
   claim band.admits_above(rival, row)
-
-  prove every above in band.start..row { band.admits(above, source_at(rival, above)) } by {
-    pins_are_demands(band, above, source_at(rival, above))
-  }
 }
 
 // The best that a path can be worth as it starts to give this row this value.

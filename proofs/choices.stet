@@ -23,14 +23,9 @@ proof fn highest_is_found(rests: Layer, puzzle: Puzzle, proposal: [Size?], leewa
     if puzzle.allows(rival) {
       is_at_most(puzzle.gain(rival, rival.size), rests.gain(0, false))
     }
-  } by {
-    prove walk_at(puzzle, rival, 0) == Walk {}
-    prove is_at_most(puzzle.gain(rival, rival.size), rests.total(walk_at(puzzle, rival, 0)))
   }
 
-  prove is_at_most(puzzle.gain(proposal, proposal.size), rests.gain(0, false))
   prove has_no_stray_pin(puzzle) and leads_to(puzzle, [], Walk {})
-  prove can_finish(puzzle, [], rests.total(Walk {}))
 }
 
 // The best repair through this position gains at least `least`.
@@ -78,12 +73,8 @@ proof fn contender_is_offered(
   claim if puzzle.gain(rival, rival.size) >= least { is_offered(leads, rests, least, rival[row]) }
 
   walk = walk_at(puzzle, rival, row + 1)
-  orderly_steps(puzzle, rival, row)
   prove is_at_most(walk.gain, leads.of(walk))
   prove is_at_most(puzzle.gain(rival, rival.size), rests.total(walk))
-  prove if puzzle.gain(rival, rival.size) >= least {
-    is_close(leads, rests, least, walk.next, walk.is_empty)
-  }
 }
 
 proof fn close_is_contested(
@@ -139,6 +130,7 @@ proof fn offered_is_contested(
   require is_sound(puzzle), has_no_stray_pin(puzzle), is_least(least, puzzle, leeway)
   claim is_offered(leads, rests, least, choice) == puzzle.is_contested(row, choice, leeway)
 
+  // No contender's choice is left out. The rest shows that none is made up.
   prove every rival: List<Size?> {
     if puzzle.is_contender(rival, leeway) and source_at(rival, row) == choice {
       is_offered(leads, rests, least, choice)

@@ -46,9 +46,7 @@ proof fn shift_is_allowed(
     if carries_on(sources, value) and not (start < value <= end) { carries_on(mended, value) }
   }
 
-  prove carries_on(mended, start) by {
-    if start > 0 { prove mended[start - 1] == start - 1 }
-  }
+  prove carries_on(mended, start)
 
   if offset > 0 {
     prove mended[end - 1 - offset] == end - 1 and carries_on(mended, end)

@@ -39,16 +39,7 @@ pub proof fn fences_keep_pins(puzzle: Puzzle, fenced: Puzzle, draft: [Size?], fe
     if fenced.is_impossible_pin(row) { puzzle.is_impossible_pin(row) }
   }
 
-  if fences.is_empty() {
-    prove every rival: List<Size?> { fenced.is_orderly(rival) == puzzle.is_orderly(rival) }
-    prove every row: Int { fenced.can_keep_above(row) == puzzle.can_keep_above(row) }
-    prove every row: Int {
-      fenced.can_keep_above(row + 1) == puzzle.can_keep_above(row + 1)
-    }
-
-    return
-  }
+  if fences.is_empty() { return }
 
   prove fenced.allows(draft)
-  prove every row: Int { fenced.can_keep_above(row + 1) }
 }

@@ -78,10 +78,6 @@ proof fn window_is_for(window: Window, puzzle: Puzzle, is_confirmed: [Bool], row
   require window.is_widest(is_confirmed, puzzle.options.max_offset, row)
   claim window.is_for(puzzle, row)
 
-  limit = puzzle.options.max_offset
-  prove window.first <= row <= window.last <= puzzle.size()
-  prove window.first == max(row - limit, 0) or puzzle.options.confirmed.has(window.first - 1)
-  prove window.last == min(row + limit, puzzle.size()) or puzzle.options.confirmed.has(window.last)
   prove every fixed in puzzle.options.confirmed { not (window.first <= fixed < window.last) } by {
     prove is_confirmed[fixed]
   }
@@ -169,29 +165,6 @@ proof fn moves_are_steps(
   claim moves.has_moves(puzzle, row)
 
   window_is_for(windows[row], puzzle, is_confirmed, row)
-  window_is_for(windows[row + 1], puzzle, is_confirmed, row + 1)
-  prove moves.first == windows[row].first and moves.end() == windows[row].last + 1
-  prove windows[row].last <= windows[row + 1].last <= puzzle.size()
-  prove if is_confirmed[row] {
-    windows[row].last == row and windows[row + 1].first == row + 1
-  }
-
-  prove every next in moves.first..moves.end() { moves.has_move(puzzle, row, next) } by {
-    prove is_move(
-      moves.gains[next - moves.first],
-      next,
-      row,
-      windows[row + 1],
-      is_confirmed[row],
-      demands.get(row),
-      puzzle.scores[row],
-    )
-    prove is_admitted(demands.get(row), next) == pins_admit(pins, row, next)
-    prove is_admitted(demands.get(row), none) == pins_admit(pins, row, none)
-    prove is_position(puzzle, row + 1, next + 1)
-      == (windows[row + 1].first <= next + 1 <= windows[row + 1].last)
-    prove is_position(puzzle, row + 1, next) == (windows[row + 1].first <= next)
-  }
 }
 
 // The most that a row and those below it can gain if it gets this value, before its charge.
@@ -242,8 +215,6 @@ proof fn rests_are_gains(
 ) {
   require above.is_rests(moves, below, cost), moves.first <= next < moves.end()
   claim above.gain(next, is_empty) == rest_gain(moves, below, cost, next, is_empty)
-
-  prove is_rest(above.gains[next - above.first], moves, below, cost, next)
 }
 
 // The most that the rows above can gain if they end by placing a value, and one of from..to is
@@ -292,30 +263,4 @@ proof fn leads_are_gains(
 ) {
   require below.is_leads(moves, above, cost)
   claim below.gain(next, is_empty) == lead_gain(moves, above, cost, next, is_empty)
-}
-
-// A step is allowed just if the moves have it, and gains what they say.
-proof fn step_is_move(moves: Layer, puzzle: Puzzle, row: Int, walk: Walk, choice: Int?) {
-  value = choice else walk.next
-  gain = moves.gain(value, choice is none)
-  is_change = choice is not none and (walk.is_empty or value > walk.next)
-
-  require moves.has_moves(puzzle, row)
-
-  claim (step(puzzle, walk, row, choice) is not none
-      and pins_admit(puzzle.options.pins, row, choice))
-    == (gain is not none
-      and moves.first <= walk.next <= value
-      and not (walk.is_empty and value > walk.next))
-  claim if step(puzzle, walk, row, choice) is some(after) and gain is some(more) {
-    after == Walk {
-      next: if choice is none { value } else { value + 1 },
-      is_empty: choice is none,
-      gain: walk.gain + more - if is_change { puzzle.options.change_cost } else { 0 },
-    }
-  }
-
-  prove is_position(puzzle, row, walk.next) == (moves.first <= walk.next < moves.end())
-  prove is_position(puzzle, row, value) == (moves.first <= value < moves.end())
-  prove if moves.first <= value < moves.end() { moves.has_move(puzzle, row, value) }
 }

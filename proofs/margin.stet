@@ -2,10 +2,7 @@
 // slip would be better. So a slip that does gain less has a pin, which keeps it from being undone.
 
 import ../ranking { Puzzle, gain_of, net_gain, source_at }
-import ../rules {
-  carries_on, has_pin, has_plain_gaps, is_first_weak_pin, is_weak, keeps_order, lists_slips,
-  stretch_count,
-}
+import ../rules { has_pin, is_weak, stretch_count }
 import ../scoring { Options }
 import ../slips { Slip }
 
@@ -143,14 +140,5 @@ pub proof fn best_clears_margin(puzzle: Puzzle, sources: [Size?], slips: [Slip])
     if not has_pin(puzzle.options.pins, slip.start, slip.end) {
       slip_clears_margin(puzzle, sources, slip.start, slip.end)
     }
-  }
-}
-
-pub proof fn weak_pin_is_named(puzzle: Puzzle, sources: [Size?], slips: [Slip]) {
-  require sources.size <= Size.max_items(), slips.size <= Size.max_items()
-  require puzzle.allows(sources), puzzle.is_best_fenced(sources), puzzle.describes(slips, sources)
-
-  claim every row: Int {
-    if is_first_weak_pin(row, slips, puzzle.options) { puzzle.is_weak_pin(row) }
   }
 }

@@ -31,11 +31,6 @@ spec fn Band.stays_pinned(self, above: [Size?], sources: [Size?]) -> Bool {
   @puzzle.keeps_pins_above(sources, @end) and @puzzle.can_keep_above(@end)
 }
 
-proof fn rival_keeps(puzzle: Puzzle, rival: [Size?], row: Int) {
-  require is_sound(puzzle), puzzle.is_orderly(rival), puzzle.keeps_pins_above(rival, row)
-  claim puzzle.can_keep_above(row)
-}
-
 // If it isn't stuck with values left over below an empty row, a walk can be taken to the bottom.
 proof fn walk_is_finished(puzzle: Puzzle, top: [Size?], walk: Walk, pinned_rows: Int) {
   row = top.size
@@ -50,7 +45,6 @@ proof fn walk_is_finished(puzzle: Puzzle, top: [Size?], walk: Walk, pinned_rows:
 
   if row == puzzle.size() {
     whole_walk_is_orderly(puzzle, top, walk)
-    rival_keeps(puzzle, top, pinned_rows)
     return
   }
 
@@ -62,7 +56,6 @@ proof fn walk_is_finished(puzzle: Puzzle, top: [Size?], walk: Walk, pinned_rows:
     walk.next
   }
 
-  prove step(puzzle, walk, row, choice) is not none
   if step(puzzle, walk, row, choice) is some(after) {
     step_extends(puzzle, top, walk, choice, after)
     walk_is_finished(puzzle, with_choice(top, choice), after, pinned_rows)
@@ -105,8 +98,6 @@ proof fn start_is_walked(band: Band) {
   } by {
     orderly_walks(puzzle, rival, band.start)
     walk_ignores_lower_rows(puzzle, rival[..band.start], rival, band.start)
-    top_reaches(puzzle, rival[..band.start], walk_at(puzzle, rival, band.start))
-    prove band.matches(walk_at(puzzle, rival, band.start), band.start, band.start, :place)
   }
 }
 
@@ -121,16 +112,13 @@ proof fn move_is_walked(band: Band, row: Int, source: Int, last: Move, move: Mov
 
   claim band.is_walked(row + 1, next, move)
 
-  pins_are_demands(band, row, choice)
   prove every walk: Walk {
     if is_reachable(puzzle, row, walk) and band.matches(walk, row, source, last) {
       band.is_walked(row + 1, next, move)
     }
   } by {
-    prove step(puzzle, walk, row, choice) is not none
     if step(puzzle, walk, row, choice) is some(after) {
       step_reaches(puzzle, row, walk, choice, after)
-      prove band.matches(after, row + 1, next, move)
     }
   }
 }
@@ -158,8 +146,6 @@ proof fn path_is_walked(band: Band, row: Int, source: Int, move: Move) {
     :set_aside
   }
 
-  prove band.has(row, source) and earlier.ending_in(last) is not none
-  prove band.has(last_row, last_source)
   path_is_walked(band, last_row, last_source, last)
   if move is not :set_aside { move_is_walked(band, last_row, last_source, last, move) }
 }
@@ -173,7 +159,6 @@ proof fn path_can_be_kept(band: Band, row: Int, source: Int, move: Move) {
   claim puzzle.can_keep_above(row)
 
   path_is_walked(band, row, source, move)
-  prove band.has(row, source)
   prove every walk: Walk {
     if is_reachable(puzzle, row, walk) and band.matches(walk, row, source, move) {
       puzzle.can_keep_above(row)
@@ -218,24 +203,14 @@ proof fn kept_is_reached(band: Band, row: Int) {
       band.is_reached(row) and (row < band.end or band.best_entry(row, row) is not none)
     }
   } by {
-    rival_is_admitted(band, rival, row)
-    rival_stays_in_band(band, rival, row)
     rival_is_bounded(band, rival, row)
     if row == band.end { entry_is_bounded(band, rival, row, row) }
   }
 }
 
-// Only a pin on this row can make the difference.
-proof fn row_is_impossible(puzzle: Puzzle, row: Int) {
-  require puzzle.can_keep_above(row), not puzzle.can_keep_above(row + 1)
-  claim puzzle.is_impossible_pin(row)
-}
-
 proof fn start_is_reached(band: Band) {
   require band.start <= band.end
   claim band.is_reached(band.start)
-
-  prove band.bests(band.start, band.start).placed is not none
 }
 
 proof fn free_row_is_passed(band: Band, row: Size) {
@@ -249,8 +224,6 @@ proof fn free_row_is_passed(band: Band, row: Size) {
     }
   } by {
     moves_from(band, row, source)
-    prove band.bests(row + 1, source + 1).placed is not none
-      or band.bests(row + 1, source).left_empty is not none
   }
 }
 
@@ -268,22 +241,12 @@ proof fn pinned_row_is_passed(band: Band, below: [Paths], row: Int) {
     band.is_reached(row + 1)
   }
 
-  if below.find_where(paths => paths != Paths {}) is some(at) {
-    bests = band.bests(row + 1, row + 1 + at - band.reach())
-    prove bests.placed is not none or bests.left_empty is not none
-    return
-  }
+  if below.find_where(paths => paths != Paths {}) is some(at) { return }
 
   if not band.is_open() { return }
-  prove every source in band.start..band.end + 1 {
-    band.bests(row + 1, source).placed is none and band.bests(row + 1, source).left_empty is none
-  } by {
-    if band.has(row + 1, source) { prove below[source - row - 1 + band.reach()] == Paths {} }
-  }
 
   reached_can_be_kept(band, row)
   if band.puzzle.can_keep_above(row + 1) { kept_is_reached(band, row + 1) }
-  row_is_impossible(band.puzzle, row)
 }
 
 proof fn dead_end_is_explained(band: Band) {
@@ -294,7 +257,6 @@ proof fn dead_end_is_explained(band: Band) {
   if not band.is_open() { return }
   reached_can_be_kept(band, band.end - 1)
   if band.puzzle.can_keep_above(band.end) { kept_is_reached(band, band.end) }
-  row_is_impossible(band.puzzle, band.end - 1)
 }
 
 proof fn path_is_pinned(band: Band, grid: Grid, above: [Size?], sources: [Size?]) {
@@ -306,8 +268,6 @@ proof fn path_is_pinned(band: Band, grid: Grid, above: [Size?], sources: [Size?]
   path_can_be_kept(band, band.end, band.end, grid.last_move)
   prove every row in band.start..band.end {
     pins_admit(band.puzzle.options.pins, row, source_at(sources, row))
-  } by {
-    pins_are_demands(band, row, source_at(sources, row))
   }
 }
 
@@ -319,8 +279,6 @@ proof fn confirmed_row_is_pinned(puzzle: Puzzle, demands: Map<Int, Demand>, row:
   } else {
     puzzle.is_impossible_pin(row)
   }
-
-  prove is_admitted(demands.get(row), row) == pins_admit(puzzle.options.pins, row, row)
 }
 
 // The topmost pin that's above the table, or the topmost below it once all the rest are kept.

@@ -61,17 +61,6 @@ proof fn last_rests_are_right(rests: Layer, puzzle: Puzzle, window: Window, is_c
 
   claim rests.has_rests(puzzle, size)
 
-  window_is_for(window, puzzle, is_confirmed, size)
-  prove every rival: List<Size?> {
-    if puzzle.allows(rival) {
-      is_at_most(puzzle.gain(rival, rival.size), rests.total(walk_at(puzzle, rival, size)))
-    }
-  } by {
-    orderly_ends(puzzle, rival)
-    prove rests.first <= walk_at(puzzle, rival, size).next < rests.end()
-  }
-
-  prove rests.bounds_rests(puzzle, size)
   if not has_no_stray_pin(puzzle) { return }
   prove every top: List<Size?> {
     every walk: Walk {
@@ -80,13 +69,8 @@ proof fn last_rests_are_right(rests: Layer, puzzle: Puzzle, window: Window, is_c
       }
     }
   } by {
-    if rests.of(walk) is not none {
-      whole_walk_is_orderly(puzzle, top, walk)
-      prove puzzle.allows(top) and top.is_prefix_of(top)
-    }
+    if rests.of(walk) is not none { whole_walk_is_orderly(puzzle, top, walk) }
   }
-
-  prove rests.meets_rests(puzzle, size)
 }
 
 proof fn rests_bound_rival(
@@ -104,14 +88,9 @@ proof fn rests_bound_rival(
 
   claim is_at_most(below.total(walk_at(puzzle, rival, row + 1)), above.total(walk))
 
-  prove 0 <= row < rival.size
   orderly_steps(puzzle, rival, row)
   prove pins_admit(puzzle.options.pins, row, source_at(rival, row))
-  step_is_move(moves, puzzle, row, walk, source_at(rival, row))
   rests_are_gains(above, moves, below, puzzle.options.change_cost, walk.next, walk.is_empty)
-  if source_at(rival, row) is some(value) and value > walk.next {
-    prove is_at_most(placing_gain(moves, below, value), later_gain(moves, below, walk.next + 1))
-  }
 }
 
 // If the rests below can be met after this step, so can what the step adds to them.
@@ -130,7 +109,6 @@ proof fn step_finishes(
 
   if step(puzzle, walk, top.size, choice) is some(after) {
     step_extends(puzzle, top, walk, choice, after)
-    prove can_finish(puzzle, with_choice(top, choice), below.total(after))
   }
 }
 
@@ -154,18 +132,14 @@ proof fn rests_are_met(
   if rest is none { return }
   rests_are_gains(above, moves, below, cost, walk.next, walk.is_empty)
   if rest == plus(moves.gain(walk.next, true), below.gain(walk.next, true)) {
-    step_is_move(moves, puzzle, top.size, walk, none)
     step_finishes(below, puzzle, top, walk, none, above.total(walk))
   } else if walk.is_empty or rest == placing_gain(moves, below, walk.next) {
-    step_is_move(moves, puzzle, top.size, walk, walk.next)
     step_finishes(below, puzzle, top, walk, walk.next, above.total(walk))
   } else {
     later = later_gain(moves, below, walk.next + 1)
-    prove rest == plus(later, -cost)
     prove every value in walk.next + 1..moves.end() {
       if placing_gain(moves, below, value) == later { can_finish(puzzle, top, above.total(walk)) }
     } by {
-      step_is_move(moves, puzzle, top.size, walk, value)
       step_finishes(below, puzzle, top, walk, value, above.total(walk))
     }
   }
@@ -180,22 +154,6 @@ proof fn rests_stay_within(
 ) {
   require moves.is_one_row(), below.is_within(rows), above.is_rests(moves, below, cost)
   claim above.is_within(rows + 1)
-
-  prove every value in moves.first..moves.end() {
-    is_within(placing_gain(moves, below, value), rows + 1)
-      and is_within(plus(placing_gain(moves, below, value), -cost), rows + 1)
-  }
-
-  prove every at, gains in above.gains {
-    is_within(exact(gains.placed), rows + 1) and is_within(exact(gains.left_empty), rows + 1)
-  } by {
-    next = above.first + at
-    prove is_rest(gains, moves, below, cost, next)
-    prove is_within(plus(later_gain(moves, below, next + 1), -cost), rows + 1)
-    prove is_within(plus(moves.gain(next, true), below.gain(next, true)), rows + 1)
-    prove is_within(placing_gain(moves, below, next), rows + 1)
-    prove is_within(plus(placing_gain(moves, below, next), -cost), rows + 1)
-  }
 }
 
 proof fn rests_are_right(above: Layer, moves: Layer, below: Layer, puzzle: Puzzle, row: Int) {
@@ -203,19 +161,15 @@ proof fn rests_are_right(above: Layer, moves: Layer, below: Layer, puzzle: Puzzl
   require below.has_rests(puzzle, row + 1), above.is_rests(moves, below, puzzle.options.change_cost)
   claim above.has_rests(puzzle, row)
 
-  prove 0 <= row < puzzle.size()
-
   rests_stay_within(above, moves, below, puzzle.options.change_cost, Size(puzzle.size() - row - 1))
   prove every rival: List<Size?> {
     if puzzle.allows(rival) {
       is_at_most(puzzle.gain(rival, rival.size), above.total(walk_at(puzzle, rival, row)))
     }
   } by {
-    prove is_at_most(puzzle.gain(rival, rival.size), below.total(walk_at(puzzle, rival, row + 1)))
     rests_bound_rival(above, moves, below, puzzle, row, rival)
   }
 
-  prove above.bounds_rests(puzzle, row)
   if not has_no_stray_pin(puzzle) { return }
   prove every top: List<Size?> {
     every walk: Walk {
@@ -226,8 +180,6 @@ proof fn rests_are_right(above: Layer, moves: Layer, below: Layer, puzzle: Puzzl
   } by {
     rests_are_met(above, moves, below, puzzle, top, walk)
   }
-
-  prove above.meets_rests(puzzle, row)
 }
 
 // No repair gains more above this row than the layer says.
@@ -260,10 +212,7 @@ proof fn first_leads_are_right(leads: Layer, puzzle: Puzzle) {
   require leads.first == 0, leads.gains.size == 1, leads.gains[0] == Gains { placed: 0 }
   claim leads.has_leads(puzzle, 0)
 
-  prove leads.bounds_leads(puzzle, 0)
-
   if has_no_stray_pin(puzzle) { top_reaches(puzzle, [], Walk {}) }
-  prove leads.meets_leads(puzzle, 0)
 }
 
 proof fn leads_bound_rival(
@@ -282,14 +231,9 @@ proof fn leads_bound_rival(
 
   claim is_at_most(after.gain, below.of(after))
 
-  prove 0 <= row < rival.size
   orderly_steps(puzzle, rival, row)
   prove pins_admit(puzzle.options.pins, row, source_at(rival, row))
-  step_is_move(moves, puzzle, row, walk, source_at(rival, row))
   leads_are_gains(below, moves, above, puzzle.options.change_cost, after.next, after.is_empty)
-  if source_at(rival, row) is some(value) and value > walk.next {
-    prove is_at_most(above.gain(walk.next, false), earlier_gain(above, moves.first, value))
-  }
 }
 
 // The best walk to this position, and then one more step, ends as `after` does.
@@ -315,8 +259,6 @@ proof fn step_meets(
 
   claim is_reachable(puzzle, row + 1, after)
 
-  prove above.of(walk) == walk.gain and is_reachable(puzzle, row, walk)
-  step_is_move(moves, puzzle, row, walk, choice)
   step_reaches(puzzle, row, walk, choice, after)
 }
 
@@ -336,7 +278,6 @@ proof fn leads_are_met(
 
   claim is_reachable(puzzle, row + 1, after)
 
-  leads_are_gains(below, moves, above, cost, after.next, after.is_empty)
   if after.is_empty {
     is_empty = not is_at_most(above.gain(after.next, true), above.gain(after.next, false))
     step_meets(moves, above, puzzle, row, after.next, is_empty, after)
@@ -345,14 +286,12 @@ proof fn leads_are_met(
 
   value = after.next - 1
   entry = entry_gain(moves, above, cost, value)
-  prove plus(entry, moves.gain(value, false)) == after.gain
   if entry == above.gain(value, false) {
     step_meets(moves, above, puzzle, row, value, false, after)
   } else if entry == plus(above.gain(value, true), -cost) {
     step_meets(moves, above, puzzle, row, value, true, after)
   } else {
     earlier = earlier_gain(above, moves.first, value)
-    prove entry == plus(earlier, -cost)
     prove every next in moves.first..value {
       if above.gain(next, false) == earlier { is_reachable(puzzle, row + 1, after) }
     } by {
@@ -370,15 +309,6 @@ proof fn leads_stay_within(
 ) {
   require moves.is_one_row(), above.is_within(rows), below.is_leads(moves, above, cost)
   claim below.is_within(rows + 1)
-
-  prove every at, gains in below.gains {
-    is_within(exact(gains.placed), rows + 1) and is_within(exact(gains.left_empty), rows + 1)
-  } by {
-    next = below.first + at
-    prove is_within(earlier_gain(above, moves.first, next - 1), rows)
-    prove is_within(lead_gain(moves, above, cost, next, false), rows + 1)
-    prove is_within(lead_gain(moves, above, cost, next, true), rows + 1)
-  }
 }
 
 proof fn leads_are_right(below: Layer, moves: Layer, above: Layer, puzzle: Puzzle, row: Size) {
@@ -387,24 +317,19 @@ proof fn leads_are_right(below: Layer, moves: Layer, above: Layer, puzzle: Puzzl
   claim below.has_leads(puzzle, row + 1)
   claim below.gain(below.first, false) is none and below.end() <= puzzle.size() + 2
 
-  leads_are_gains(below, moves, above, puzzle.options.change_cost, below.first, false)
   leads_stay_within(below, moves, above, puzzle.options.change_cost, row)
   prove every rival: List<Size?> {
     if puzzle.allows(rival) {
       is_at_most(puzzle.gain(rival, row + 1), below.of(walk_at(puzzle, rival, row + 1)))
     }
   } by {
-    prove is_at_most(puzzle.gain(rival, row), above.of(walk_at(puzzle, rival, row)))
     leads_bound_rival(below, moves, above, puzzle, row, rival)
   }
 
-  prove below.bounds_leads(puzzle, row + 1)
   if not has_no_stray_pin(puzzle) { return }
   prove every walk: Walk {
     if below.of(walk) == walk.gain { is_reachable(puzzle, row + 1, walk) }
   } by {
     leads_are_met(below, moves, above, puzzle, row, walk)
   }
-
-  prove below.meets_leads(puzzle, row + 1)
 }

@@ -86,22 +86,7 @@ pub proof fn orderly_steps(puzzle: Puzzle, rival: [Size?], row: Int) {
   claim step(puzzle, walk_at(puzzle, rival, row), row, source_at(rival, row))
     == walk_at(puzzle, rival, row + 1)
 
-  orderly_has_position(puzzle, rival, row)
   orderly_has_position(puzzle, rival, row + 1)
-  if rival[row] is some(value) {
-    prove is_position(puzzle, row, value)
-    prove next_value(rival, row) <= value
-    prove if source_at(rival, row - 1) is none { next_value(rival, row) == value }
-  }
-}
-
-// No values are left over below an empty last row.
-pub proof fn orderly_ends(puzzle: Puzzle, rival: [Size?]) {
-  require puzzle.is_orderly(rival)
-  claim is_position(puzzle, rival.size, next_value(rival, rival.size))
-  claim source_at(rival, rival.size - 1) is not none or next_value(rival, rival.size) == rival.size
-
-  orderly_has_position(puzzle, rival, rival.size)
 }
 
 pub proof fn orderly_walks(puzzle: Puzzle, rival: [Size?], row: Int) {
@@ -167,7 +152,6 @@ pub proof fn whole_walk_is_orderly(puzzle: Puzzle, sources: [Size?], walk: Walk)
   claim puzzle.is_orderly(sources) and puzzle.gain(sources, sources.size) == walk.gain
 
   walk_keeps_rules(puzzle, sources, sources.size, walk)
-  prove puzzle.is_orderly(sources)
   orderly_walks(puzzle, sources, sources.size)
 }
 
@@ -201,8 +185,6 @@ pub proof fn step_extends(puzzle: Puzzle, top: [Size?], walk: Walk, choice: Int?
   claim if leads_to(puzzle, top, walk) and pins_admit(puzzle.options.pins, top.size, choice) {
     leads_to(puzzle, longer, after)
   }
-
-  walk_ignores_lower_rows(puzzle, top, longer, top.size)
 }
 
 pub proof fn step_reaches(puzzle: Puzzle, row: Int, walk: Walk, choice: Int?, after: Walk) {
