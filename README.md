@@ -179,7 +179,7 @@ Time and memory grow with rows × `max_offset`. A search scores up to 2 × `max_
 each row, and keeps 3 bytes for each. A call checks those scores once and then searches twice, or a
 few more times if the table is noisy. Finding the misfits scores each row once more. A million rows
 with a `max_offset` of 10 and a cheap score took about 0.5 s and 150 MB. A `leeway` scores each
-value twice more, and keeps about 40 bytes for it. With one, a million rows took about 1.7 s and 1
+value twice more, and keeps about 40 bytes for it. With one, a million rows took about 1.5 s and 1
 GB, even with a pin on every row.
 
 ## What's proved
