@@ -1,5 +1,12 @@
 # Notes
 
+## Open question
+What should happen if I accept a stretch whose values are still in the rows of a stretch that I
+didn't accept? Say `acdeghij..` is repaired to `a_cde_ghij`, and I accept only the stretch at row 6.
+By the ticket's words I'd get `acdeg_ghij`, which has g twice and breaks rule 1. Applying the other
+stretch too would break rule 16, and emptying g's row would change a row that I didn't accept. So
+for now just such a choice fails, and names the stretch that it needs.
+
 ## Rules that must always hold
 1. My column's values stay in their order, and none is made up or used twice.
 2. No value vanishes. Each one is either placed in a row or listed as extra.
@@ -9,7 +16,9 @@
 6. The stretches and missing cells that I'm told about are just what the preview shows.
 7. No value moves further than my `max_offset`.
 8. A slip that would gain my margin isn't passed over, unless it covers a row that I pinned.
-9. The table that I save is the preview, with my blank in just its holes.
+9. The table that I save is the preview, with my blank in just its holes. If I accept only some
+   stretches, that goes for their rows and the missing rows that adjoin them, and every other row is
+   as it is in my table.
 10. A call doesn't crash my program, unless my score does or memory runs out. If it fails, it tells
     me the right reason and row.
 11. I never get a repair that was chosen with a score below 0, and I'm refused only for a true
@@ -21,6 +30,9 @@
 14. A repair that I'm given keeps every pin, and still keeps my order, my confirmed rows, my
     `max_offset` and my margin.
 15. I'm told that a pin is impossible only if it is.
+16. A stretch that I didn't accept is never applied.
+17. Accepting every stretch gives the whole preview with my blank, and accepting none gives my table
+    as it is.
 
 ## Other rules
 - The caller names the suspect column. To try several, call once for each.
@@ -54,3 +66,7 @@
   another repair, which ranks lower, keeps the pins and gains its margins.
 - The proposal needn't be a contender. A row on which all the contenders agree is still unsure if
   the proposal differs, as where the margin holds a slip back.
+- Missing rows between two stretches adjoin both, so accepting either one empties them all. A value
+  that was there, and that only the other stretch would have placed, is then extra.
+- Pins and the margin judge the proposal, and not what I accept of it. If I leave out a stretch, its
+  rows stay as they are even if they're pinned.
