@@ -58,3 +58,29 @@ pub fn extra_cells<Cell: Copy>(
 
   extra.map(row => Extra { row, cells: copy rows[row][block.start..block.end] })
 }
+
+// Undoes a realignment: returns the table that `repaired` was made from. Each of that table's
+// values is either placed or extra, so whatever fills the holes is written over.
+pub fn restored<Cell: Copy>(
+  repaired: [List<Cell>],
+  block: Block,
+  sources: [Size?],
+  extra: [Extra<Cell>],
+) -> List<List<Cell>> {
+  var rows = copy repaired
+  for row, source in sources {
+    if source is some(from) and from != row {
+      put_cells(edit rows[from], block.start, repaired[row][block.start..block.end])
+    }
+  }
+
+  for value in extra { put_cells(edit rows[value.row], block.start, value.cells) }
+
+  rows
+}
+
+fn put_cells<Cell: Copy>(edit row: List<Cell>, start: Size, cells: [Cell]) {
+  from cells
+
+  for at, cell in cells { row[start + at] = cell }
+}

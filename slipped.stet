@@ -3,9 +3,10 @@
 
 pub module
 
+import ./choice { accepted_sources }
 import ./fences { fenced_sources }
 import ./pins { topmost_pin }
-import ./preview { extra_cells, realigned }
+import ./preview { extra_cells, realigned, restored }
 import ./proofs/clear_slip { best_finds_clear_slips }
 import ./proofs/margin { best_clears_margin, weak_slips_have_pins }
 import ./proofs/negative { repairs_have_no_negative }
@@ -31,6 +32,7 @@ pub type Extra<Cell> = preview.Extra<Cell>
 pub type Slip = slips.Slip
 pub type Stretch = slips.Stretch
 pub type Unsure = unsure.Unsure
+pub type ChoiceProblem = choice.ChoiceProblem
 
 pub type Problem =
   | no_such_row(Int)
@@ -82,6 +84,17 @@ pub data Repair<Cell> {
   extra: List<Extra<Cell>>,
   // The repaired table, with none for each missing cell.
   preview: List<List<Cell?>>,
+  // The suspect columns.
+  block: Block,
+}
+
+// A table in which only the stretches that the caller accepted are repaired.
+pub data Accepted<Cell> {
+  rows: List<List<Cell>>,
+  // The rows that were given the blank, from the top down.
+  missing: List<Size>,
+  // The values that these rows have no place for, from the top down.
+  extra: List<Extra<Cell>>,
 }
 
 // Returns the preview with a cell of the caller's choice in each hole, such as "".
@@ -89,6 +102,23 @@ pub fn Repair.filled_with<Cell: Copy>(self, blank: Cell) -> List<List<Cell>> {
   claim fills_holes(result, @preview, blank)
 
   @preview.map(row => row.map(cell => cell else blank))
+}
+
+// Returns the table with just the stretches that start at these rows, which may be in any order and
+// may repeat. The missing rows that adjoin one get the blank, and all other rows stay as they were.
+pub fn Repair.accepting<Cell: Copy>(self, starts: [Int], blank: Cell) -> Accepted<Cell>
+    fails ChoiceProblem {
+  sources = accepted_sources(@slips, @sources, starts)
+
+  // The caller's table is worked out again, since one that was passed in could have changed.
+  repaired = @filled_with(blank)
+  var rows = restored(repaired, @block, @sources, @extra)
+  extra = extra_cells(rows, @block, unplaced_values(sources))
+  for row, source in sources {
+    if source != row { rows[row] = repaired[row] }
+  }
+
+  Accepted { rows, missing: empty_rows(sources), extra }
 }
 
 // Proposes a repair for one column. score(value, row) says how well a value fits the rest of a row.
@@ -216,6 +246,7 @@ pub fn repair_block<Cell: Copy>(
     missing: found.missing,
     misfits: found.misfits,
     unsure: found.unsure,
+    block,
   }
 }
 
