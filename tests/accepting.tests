@@ -82,6 +82,34 @@ test "the missing rows between two stretches go with either" {
   expect outcome(repair, [6]) == ("Xabc__ghij", [4, 5], [('d', 4), ('.', 9)])
 }
 
+test "after two deletions, the lower stretch alone would use a value twice, so it's refused" {
+  repair = repair_letters("abcdefghij", "acdeghij..")
+  expect starts_of(repair) == [2, 6]
+  expect outcome(repair, [6]) fails :needs_stretch(6, 2)
+  expect outcome(repair, [2]) == ("a_cde_ij..", [1, 5], [('g', 4), ('h', 5)])
+  expect outcome(repair, [6, 2]) == ("a_cde_ghij", [1, 5], [('.', 8), ('.', 9)])
+  expect "{ChoiceProblem.needs_stretch(row: 6, needed: 2)}"
+    == "the stretch at row 6 needs the one at row 2 too"
+}
+
+test "after two insertions, it's the upper stretch that needs the lower" {
+  repair = repair_letters("abcdefghij", "aXbcdYefgh")
+  expect starts_of(repair) == [1, 4]
+  expect outcome(repair, [1]) fails :needs_stretch(1, 4)
+  expect outcome(repair, [4]) == ("aXbcefgh__", [8, 9], [('d', 4), ('Y', 5)])
+}
+
+test "stretches that meet can be accepted apart, if neither takes a value from the other's rows" {
+  repair = repair_letters("abcdefghijk", "acdeXYfghij")
+  expect starts_of(repair) == [2, 5]
+  expect outcome(repair, [2]) == ("a_cdeYfghij", [1], [('X', 4)])
+  expect outcome(repair, [5]) == ("acdeXfghij_", [10], [('Y', 5)])
+}
+
+test "a row at which no stretch starts comes before a stretch that's needed" {
+  expect outcome(repair_letters("abcdefghij", "acdeghij.."), [6, 9]) fails :no_stretch(9)
+}
+
 test "a pinned row stays as it is if its stretch isn't accepted" {
   options = Options { ..usual, pins: [Pin { row: 3, source: 2 }] }
   expect outcome(repair_letters("abcdefghijk", "acdeXfgYhij", options), [7]).0 == "acdeXfghij_"
