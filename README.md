@@ -107,8 +107,10 @@ Gina Hamburg 20095
 - **A row that isn't listed can still be wrong.** The list only says where repairs that score about
   as well disagree. If the true repair scores worse than that, or isn't allowed, it isn't counted.
 - **A `weak_pin` calls for a lower `margin` or `change_cost`, or a better score.** Your score gains
-  too little from what you pinned. That happens near the bottom of a sorted list. With the score
-  above, a hole in the last town gains nothing at all, so only a better score will do.
+  too little from what you pinned. In a sorted list, such a slip gains just one fit for each town
+  below the hole, less the cost. So with a fit of 10, a `change_cost` of 15 and a `margin` of 30, a
+  hole in any of the last five towns is a `weak_pin`. A hole in the last town gains no fit at all,
+  so only a better score will do.
 
 ## Calls
 Rows and columns count from 0, and a range includes its `start` but not its `end`. Cells can be of

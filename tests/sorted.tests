@@ -10,9 +10,10 @@ const town_size = 200
 // Row i should have the code i, and this belongs in no row.
 const blank = -1
 
-fn align_codes(column: [Int], pins: List<Pin>) -> Alignment {
-  options = Options { max_offset: 3, change_cost: 5, margin: 10, leeway: 5, pins }
-  align(size, options, (source, row) => {
+const usual = Options { max_offset: 3, change_cost: 5, margin: 10, leeway: 5 }
+
+fn align_codes(column: [Int], pins: List<Pin>, options: Options = usual) -> Alignment {
+  align(size, Options { ..options, pins }, (source, row) => {
     if column[source] != blank and column[source] / town_size == row / town_size { 10 } else { 0 }
   })
 }
@@ -60,4 +61,17 @@ test "eight lookups for each deletion put every code in its own row" (seed: u64)
 
 test "a hole in one of the last two towns gains too little, so settling it is a weak pin" {
   expect settle(without([each(1700, 1850)])) fails :weak_pin(_)
+}
+
+test "a pinned hole gains one fit for each town below it, less the cost" {
+  towns_below = each(0..10)
+  hole = size - (towns_below + 1) * town_size + each(0, 77, town_size - 2)
+  pins: List<Pin> = [Pin { row: hole, source: none }]
+  strict = Options { ..usual, change_cost: 15, margin: 30 }
+  if towns_below < 5 {
+    expect align_codes(without([hole]), pins, strict) fails :weak_pin(hole)
+  } else {
+    gains = align_codes(without([hole]), pins, strict).slips.map(slip => slip.gain)
+    expect gains == [i128(10 * towns_below - 15)]
+  }
 }
