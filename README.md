@@ -37,6 +37,54 @@ Munich 80331
 demo/main.stet reads a CSV with a header, and prints all that was found. To try it, use
 `stet build demo/main.stet -o tmp/demo && tmp/demo`.
 
+## Accepting some of the stretches
+`repair.accepting(starts, blank)` gives your table with just the stretches that you accept. Name
+each by its first row, in any order, and you may repeat one. Nothing is scored or searched again, so
+ask as often as you like.
+
+```stet
+import data/slipped { Options, repair_column }
+
+fn main() {
+  // Each row has the letter that it should hold, and then the one that it does.
+  rows: List<List<Text>> = "aa bc cd de eX ff gg hY ih ji kj"
+    .words()
+    .map(pair => ["{pair[..1]}", "{pair[1..]}"])
+
+  options = Options { max_offset: 2, change_cost: 5, margin: 10 }
+  repair = repair_column(rows, 1, options, (value, row) => if value == row[0] { 10 } else { 0 })
+  for stretch in repair.slips.flat_map(slip => slip.stretches) {
+    Console.print("A stretch starts at row {stretch.start}.")
+  }
+
+  accepted = repair.accepting([2], "_")
+  Console.print(accepted.rows.map(row => row[1]).join(""))
+  for row in accepted.missing { Console.print("Row {row} is missing.") }
+  for extra in accepted.extra { Console.print("{extra.cells[0]}, in row {extra.row}, is extra.") }
+}
+```
+```text
+A stretch starts at row 2.
+A stretch starts at row 7.
+a_cdefgYhij
+Row 1 is missing.
+X, in row 4, is extra.
+```
+An accepted stretch's `rows` are as in the preview, and the missing rows that adjoin it get your
+blank. Every other row is as it was in the table that you passed in, even if you pinned it. `missing`
+and `extra` are for just what was applied. It fails with the first `ChoiceProblem` that applies:
+
+| ChoiceProblem | Meaning |
+|-|-|
+| `no_stretch(row)` | This is the topmost row that you named at which no stretch starts. |
+| `needs_stretch(row, needed)` | You accepted the stretch at `row`, but not its neighbor at `needed`, and a value would be used twice or be out of order. Accept both, or leave out `row`. This is the topmost such stretch. |
+
+**Take care with a slip of several stretches.** Whole slips can always be accepted, but a stretch
+may take values from its neighbor's rows. Say `acdeghij..` is repaired to `a_cde_ghij`. The stretch
+at row 6 needs the one at row 2, since g would otherwise stay in row 4 too. The one at row 2 can be
+accepted alone, which gives `a_cde_ij..`. That leaves no place for g and h, so **keep `extra`**: it
+can have values that the whole repair would have placed.
+
 ## Settling a sorted list
 If your list is sorted by town, each code fits every row of its town, so the score can't tell which
 of them lost its code. Give a `leeway`, and the result lists the rows that are `unsure`. Look up the
@@ -168,7 +216,8 @@ whole. The rows that this spoils are in `misfits`, if their new values score 0.
 | `misfits` | The rows whose value scores 0 there after the repair, whether it moved or not, from the top down. Confirmed and missing rows are never listed. It's given even if there are no slips, and has no effect on the repair. |
 | `unsure` | Each `row` to which some contender gives something other than the proposal does, from the top down. Its `choices` are all that the proposal and the contenders give it: none for missing, and then the values' present rows from the top down. It's given even if there are no slips. Without a `leeway` it's none, and not empty. |
 | `sources` | For each row, the row that its value comes from, or none. |
-| `preview` | The repaired table, with none for a missing cell. `filled_with(blank)` fills those in. `align` has no preview. |
+| `preview` | The repaired table, with none for a missing cell. `filled_with(blank)` fills those in. `align` has no preview, and so no `accepting`. |
+| `block` | The suspect columns. `align` has none. |
 
 A repair is *allowed* if it keeps the first four rules under "What's proved", and your pins. A
 *contender* is an allowed repair whose total gain, after its charges, is at most `leeway` below the
@@ -182,7 +231,8 @@ each row, and keeps 3 bytes for each. A call checks those scores once and then s
 few more times if the table is noisy. Finding the misfits scores each row once more. A million rows
 with a `max_offset` of 10 and a cheap score took about 0.5 s and 150 MB. A `leeway` scores each
 value twice more, and keeps about 40 bytes for it. With one, a million rows took about 1.5 s and 1
-GB, even with a pin on every row.
+GB, even with a pin on every row. The time for `accepting` grows only with the table and your list.
+Accepting 50,000 of the 100,000 stretches in a million rows took about 0.07 s.
 
 ## What's proved
 These are proved for tables of any length, and for a score that could give any answers
