@@ -1,5 +1,13 @@
 // Narrows a realignment to the stretches that the caller accepts.
 
+import ./proofs/accepting {
+  spans_are_chosen, is_spanned, lack_breaks_order, lacks_above, lacks_below, lacks_nothing,
+  no_lack_keeps_order,
+}
+import ./rules {
+  describes, is_first_stray_start, is_orderly_choice, keeps_order, lists_chosen, names_stretches,
+  starts_stretch,
+}
 import ./slips { Slip, Stretch }
 
 pub type ChoiceProblem = no_stretch(Int) | needs_stretch(row: Size, needed: Size)
@@ -16,17 +24,68 @@ ChoiceProblem is Shown {
 // Returns the value that each row gets if only the stretches that start at these rows are applied.
 pub fn accepted_sources(slips: [Slip], sources: [Size?], starts: [Int]) -> List<Size?>
     fails ChoiceProblem {
+  spec is_sound = describes(slips, sources)
+
+  claim if is_sound {
+    succeeds == (names_stretches(starts, slips) and is_orderly_choice(starts, slips, sources))
+  }
+
+  claim if fails :no_stretch(row) { is_first_stray_start(row, starts, slips) }
+  claim if fails :needs_stretch(row, needed) {
+    names_stretches(starts, slips)
+      and starts.has(row)
+      and starts_stretch(needed, slips)
+      and not starts.has(needed)
+  }
+
+  claim if is_sound and succeeds {
+    lists_chosen(result, starts, slips, sources) and keeps_order(result, 0, sources.size)
+  }
+
   refuse_stray_starts(slips, starts)
 
   accepted = Set.of(starts)
   var chosen = List<Size?>.filled_by(sources.size, row => row)
-  for slip in slips {
+  for index, slip in slips {
+    invariant chosen.size == sources.size
+    invariant if is_sound {
+      every done in 0..index { lacks_nothing(starts, slips[done]) }
+    }
+
+    invariant every row in 0..sources.size {
+      chosen[row]
+        == if any done in 0..index {
+          is_spanned(row, starts, slips[done], slips[done].stretches.size)
+        } {
+          sources[row]
+        } else {
+          row
+        }
+    }
+
+    spec before = chosen
     for at, stretch in slip.stretches {
+      invariant chosen.size == sources.size
+      invariant if is_sound {
+        every done in 0..at {
+          not lacks_above(starts, slip, done) and not lacks_below(starts, slip, done)
+        }
+      }
+
+      invariant every row in 0..sources.size {
+        chosen[row] == if is_spanned(row, starts, slip, at) { sources[row] } else { before[row] }
+      }
+
       if not accepted.has(stretch.start) { continue }
 
+      prove if is_sound { sources[stretch.start] == stretch.start + stretch.offset }
       above = slip.stretches.get(at - 1)
       below = slip.stretches.get(at + 1)
       if needed_start(stretch, above, below) is some(needed) and not accepted.has(needed) {
+        proof {
+          if is_sound { lack_breaks_order(starts, slips, sources, index, at) }
+        }
+
         fail ChoiceProblem.needs_stretch(stretch.start, needed)
       }
 
@@ -34,6 +93,13 @@ pub fn accepted_sources(slips: [Slip], sources: [Size?], starts: [Int]) -> List<
       for row in (above?.end else slip.start)..(below?.start else slip.end) {
         chosen[row] = sources[row]
       }
+    }
+  }
+
+  proof {
+    if is_sound {
+      no_lack_keeps_order(starts, slips, sources)
+      spans_are_chosen(chosen, starts, slips, sources)
     }
   }
 
@@ -49,9 +115,24 @@ fn needed_start(stretch: Stretch, above: Stretch?, below: Stretch?) -> Size? {
 }
 
 fn refuse_stray_starts(slips: [Slip], starts: [Int]) fails ChoiceProblem {
+  claim succeeds == names_stretches(starts, slips)
+  claim if fails {
+    fails :no_stretch(row) and is_first_stray_start(row, starts, slips)
+  }
+
   var known = Set<Int>()
-  for slip in slips {
-    for stretch in slip.stretches { known.add(stretch.start) }
+  for index, slip in slips {
+    invariant every row: Int { known.has(row) == starts_stretch(row, slips[..index]) }
+
+    spec before = known
+    for at, stretch in slip.stretches {
+      invariant every row: Int {
+        known.has(row)
+          == (before.has(row) or any done in 0..at { slip.stretches[done].start == row })
+      }
+
+      known.add(stretch.start)
+    }
   }
 
   if starts.filter(row => not known.has(row)).min() is some(row) {

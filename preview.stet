@@ -1,6 +1,8 @@
 // Applies a realignment to a copy of a table.
 
-import ./rules { shows_cell, shows_extra, shows_table }
+import ./rules {
+  agrees_outside, holds_cells, keeps_order, lists_extra, shows_cell, shows_extra, shows_table,
+}
 
 // Columns start..end, which slipped together.
 pub data Block { start: Size, end: Size }
@@ -67,20 +69,87 @@ pub fn restored<Cell: Copy>(
   sources: [Size?],
   extra: [Extra<Cell>],
 ) -> List<List<Cell>> {
+  spec is_sound =
+    keeps_order(sources, 0, sources.size) and lists_extra(extra.map(value => value.row), sources)
+
+  require sources.size == repaired.size and sources.all(source => (source else 0) < repaired.size)
+  require block.start <= block.end and repaired.all(row => block.end <= row.size)
+  require extra.all(
+    value => value.row < repaired.size and value.cells.size == block.end - block.start
+  )
+  claim never panics
+  claim result.size == repaired.size
+  claim every row, cells in result { agrees_outside(cells, repaired[row], block.start, block.end) }
+  claim if is_sound {
+    every row, source in sources {
+      if source is some(from) {
+        holds_cells(result[from], block.start, repaired[row][block.start..block.end])
+      }
+    }
+  }
+
+  claim if is_sound {
+    every value in extra { holds_cells(result[value.row], block.start, value.cells) }
+  }
+
   var rows = copy repaired
   for row, source in sources {
+    invariant rows.size == repaired.size
+    invariant every at, cells in rows {
+      agrees_outside(cells, repaired[at], block.start, block.end)
+    }
+
+    invariant if is_sound {
+      every at in 0..sources.size {
+        if sources[at] is some(from) and (at < row or at == from) {
+          holds_cells(rows[from], block.start, repaired[at][block.start..block.end])
+        }
+      }
+    }
+
     if source is some(from) and from != row {
       put_cells(edit rows[from], block.start, repaired[row][block.start..block.end])
     }
   }
 
-  for value in extra { put_cells(edit rows[value.row], block.start, value.cells) }
+  spec placed = rows
+  for index, value in extra {
+    invariant rows.size == repaired.size
+    invariant every at, cells in rows {
+      agrees_outside(cells, repaired[at], block.start, block.end)
+    }
+
+    invariant if is_sound {
+      every source in sources {
+        if source is some(from) { identical(rows[from], placed[from]) }
+      }
+    }
+
+    invariant if is_sound {
+      every done in 0..index {
+        holds_cells(rows[extra[done].row], block.start, extra[done].cells)
+      }
+    }
+
+    prove if is_sound {
+      extra.map(other => other.row)[index] == value.row and not sources.has(value.row)
+    }
+
+    prove if is_sound {
+      every done in 0..index { extra.map(other => other.row)[done] < value.row }
+    }
+
+    put_cells(edit rows[value.row], block.start, value.cells)
+  }
 
   rows
 }
 
 fn put_cells<Cell: Copy>(edit row: List<Cell>, start: Size, cells: [Cell]) {
   from cells
+  require start + cells.size <= row.size
+  claim never panics
+  claim holds_cells(row, start, cells) and agrees_outside(row, old row, start, start + cells.size)
 
   for at, cell in cells { row[start + at] = cell }
 }

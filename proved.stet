@@ -1,10 +1,11 @@
 // A claim about a function that takes a score is only proved for the scores that it's given. These
 // look their answers up in a table that could hold anything, so they stand for any score.
 
+import ./proofs/accepting { all_stretches_are_everything }
 import ./ranking { puzzle_of }
-import ./rules { cell_score }
+import ./rules { cell_score, has_plain_gaps, is_repair_of, names_every_stretch, names_stretches }
 import ./search { trail_count }
-import ./slipped { Alignment, Block, Options, Repair, align, repair_block, repair_column }
+import ./slipped { Accepted, Alignment, Block, Options, Repair, align, repair_block, repair_column }
 
 // The table has just the rows that exist, so this also shows that no other row is asked about.
 pub fn align_by_any_score(options: Options, scores: [List<Int>]) -> Alignment {
@@ -107,4 +108,52 @@ pub fn saved_table(
 
   repair = repair_column_by_any_score(rows, column, options, scores)
   (repair.filled_with(blank), repair.sources)
+}
+
+// Accepting never panics, whatever is named.
+pub fn accept_texts(
+  repair: Repair<Text>,
+  rows: [List<Text>],
+  starts: [Int],
+  blank: Text,
+) -> Accepted<Text> {
+  proved require is_repair_of(repair, rows)
+  claim never panics
+  claim terminates
+
+  repair.accepting(starts, blank)
+}
+
+pub fn accept_ints(
+  repair: Repair<Int>,
+  rows: [List<Int>],
+  starts: [Int],
+  blank: Int,
+) -> Accepted<Int> {
+  proved require is_repair_of(repair, rows)
+  claim never panics
+  claim terminates
+
+  repair.accepting(starts, blank)
+}
+
+pub fn accept_none(repair: Repair<Text>, rows: [List<Text>], blank: Text) -> Accepted<Text> {
+  proved require is_repair_of(repair, rows)
+  claim succeeds and result.rows == rows and result.missing.is_empty() and result.extra.is_empty()
+
+  repair.accepting([], blank)
+}
+
+pub fn accept_all(
+  repair: Repair<Text>,
+  rows: [List<Text>],
+  starts: [Int],
+  blank: Text,
+) -> Accepted<Text> {
+  proved require is_repair_of(repair, rows) and has_plain_gaps(repair.sources)
+  proved require names_stretches(starts, repair.slips) and names_every_stretch(starts, repair.slips)
+  claim succeeds and result.rows == repair.filled_with(blank)
+
+  proof all_stretches_are_everything(starts, repair.slips, repair.sources)
+  repair.accepting(starts, blank)
 }

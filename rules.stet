@@ -2,7 +2,7 @@
 // code.
 
 import ./ranking { Puzzle, source_at }
-import ./slipped { Block, Extra, Options, Pin, Repair, Slip, Stretch, Unsure }
+import ./slipped { Accepted, Block, Extra, Options, Pin, Repair, Slip, Stretch, Unsure }
 
 // Each value comes from one of the rows start..end, and from below the values that are placed
 // above it. So none is used twice.
@@ -368,4 +368,132 @@ pub spec fn is_faithful<Cell>(
     and lists_extra(repair.extra.map(value => value.row), repair.sources)
     and shows_extra(repair.extra, rows, block)
     and shows_table(repair.preview, rows, block, repair.sources)
+}
+
+// The repair is one of this table, as far as accepting its stretches depends on that.
+pub spec fn is_repair_of<Cell>(repair: Repair<Cell>, rows: [List<Cell>]) -> Bool {
+  describes(repair.slips, repair.sources)
+    and repair.block.start <= repair.block.end
+    and (every row in rows { repair.block.end <= row.size })
+    and lists_extra(repair.extra.map(value => value.row), repair.sources)
+    and shows_extra(repair.extra, rows, repair.block)
+    and shows_table(repair.preview, rows, repair.block, repair.sources)
+}
+
+pub spec fn describes(slips: [Slip], sources: [Size?]) -> Bool {
+  keeps_order(sources, 0, sources.size) and lists_slips(slips, sources)
+}
+
+pub spec fn starts_stretch(row: Int, slips: [Slip]) -> Bool {
+  any slip in slips {
+    any stretch in slip.stretches { stretch.start == row }
+  }
+}
+
+pub spec fn names_stretches(starts: [Int], slips: [Slip]) -> Bool {
+  every row in starts { starts_stretch(row, slips) }
+}
+
+pub spec fn names_every_stretch(starts: [Int], slips: [Slip]) -> Bool {
+  every slip in slips {
+    every stretch in slip.stretches { starts.has(stretch.start) }
+  }
+}
+
+// The row was named though no stretch starts there, and no row above it was.
+pub spec fn is_first_stray_start(row: Int, starts: [Int], slips: [Slip]) -> Bool {
+  starts.has(row)
+    and not starts_stretch(row, slips)
+    and every other in starts { row <= other or starts_stretch(other, slips) }
+}
+
+// The row is in the stretch, or is one of the missing rows that adjoin it.
+pub spec fn goes_with(row: Int, stretch: Stretch, sources: [Size?]) -> Bool {
+  (every between in row..stretch.start { source_at(sources, between) is none })
+    and every between in stretch.end..row + 1 { source_at(sources, between) is none }
+}
+
+pub spec fn is_applied(row: Int, starts: [Int], slips: [Slip], sources: [Size?]) -> Bool {
+  any slip in slips {
+    any stretch in slip.stretches {
+      starts.has(stretch.start) and goes_with(row, stretch, sources)
+    }
+  }
+}
+
+// What a row gets if just the stretches that start at these rows are applied.
+pub spec fn chosen_source(row: Int, starts: [Int], slips: [Slip], sources: [Size?]) -> Int? {
+  if is_applied(row, starts, slips, sources) { source_at(sources, row) } else { row }
+}
+
+pub spec fn lists_chosen(chosen: [Size?], starts: [Int], slips: [Slip], sources: [Size?]) -> Bool {
+  chosen.size == sources.size and every row in 0..sources.size {
+    source_at(chosen, row) == chosen_source(row, starts, slips, sources)
+  }
+}
+
+// Applying just those stretches would use no value twice, and put none out of order.
+pub spec fn is_orderly_choice(starts: [Int], slips: [Slip], sources: [Size?]) -> Bool {
+  every lower in 0..sources.size {
+    every upper in 0..lower {
+      if chosen_source(upper, starts, slips, sources) is some(first)
+          and chosen_source(lower, starts, slips, sources) is some(second) {
+        first < second
+      }
+    }
+  }
+}
+
+// The table is the caller's with each value where `sources` says, and the blank where that has
+// none.
+pub spec fn shows_saved<Cell>(
+  saved: [List<Cell>],
+  rows: [List<Cell>],
+  block: Block,
+  sources: [Size?],
+  blank: Cell,
+) -> Bool {
+  saved.size == rows.size and sources.size == rows.size and every row, cells in saved {
+    cells.size == rows[row].size and every column, cell in cells {
+      if not (block.start <= column < block.end) {
+        identical(cell, rows[row][column])
+      } else if sources[row] is some(from) {
+        from < rows.size and column < rows[from].size and identical(cell, rows[from][column])
+      } else {
+        identical(cell, blank)
+      }
+    }
+  }
+}
+
+// The table, its missing rows and its extra values are those of just the accepted stretches.
+pub spec fn shows_choice<Cell>(
+  accepted: Accepted<Cell>,
+  repair: Repair<Cell>,
+  rows: [List<Cell>],
+  starts: [Int],
+  blank: Cell,
+) -> Bool {
+  any chosen: List<Size?> {
+    lists_chosen(chosen, starts, repair.slips, repair.sources)
+      and keeps_order(chosen, 0, rows.size)
+      and shows_saved(accepted.rows, rows, repair.block, chosen, blank)
+      and lists_missing(accepted.missing, chosen)
+      and lists_extra(accepted.extra.map(value => value.row), chosen)
+      and shows_extra(accepted.extra, rows, repair.block)
+  }
+}
+
+// The row has these cells, from the column `start` on.
+pub spec fn holds_cells<Cell>(row: [Cell], start: Int, cells: [Cell]) -> Bool {
+  0 <= start
+    and start + cells.size <= row.size
+    and every column in start..start + cells.size { identical(row[column], cells[column - start]) }
+}
+
+// The two rows have the same size, and the same cells outside columns start..end.
+pub spec fn agrees_outside<Cell>(row: [Cell], other: [Cell], start: Int, end: Int) -> Bool {
+  row.size == other.size and every column in 0..row.size {
+    start <= column < end or identical(row[column], other[column])
+  }
 }

@@ -11,12 +11,15 @@ import ./proofs/clear_slip { best_finds_clear_slips }
 import ./proofs/margin { best_clears_margin, weak_slips_have_pins }
 import ./proofs/negative { repairs_have_no_negative }
 import ./proofs/refusals { pin_refusals_are_true }
+import ./proofs/restoring { filled_is_saved, is_same_row, row_is_restored }
 import ./ranking { gain_of, puzzle_of, row_gain_of }
 import ./rules {
-  accounts_for_rows, block_score, cell_score, clears_margin, fills_holes, has_pin, has_plain_gaps,
-  is_faithful, is_first_short_row, is_first_weak_pin, is_stray_confirmed, keeps_confirmed,
-  keeps_order, keeps_pins, keeps_within, lists_extra, lists_misfits, lists_missing, lists_slips,
-  only_column, row_gain, slip_gain, tells_unsure,
+  describes, is_first_stray_start, is_orderly_choice, is_repair_of, names_stretches, shows_choice,
+  shows_extra, shows_saved, starts_stretch, accounts_for_rows, block_score, cell_score,
+  clears_margin, fills_holes, has_pin, has_plain_gaps, is_faithful, is_first_short_row,
+  is_first_weak_pin, is_stray_confirmed, keeps_confirmed, keeps_order, keeps_pins, keeps_within,
+  lists_extra, lists_misfits, lists_missing, lists_slips, only_column, row_gain, slip_gain,
+  tells_unsure,
 }
 import ./scoring
 import ./search { marked }
@@ -108,14 +111,50 @@ pub fn Repair.filled_with<Cell: Copy>(self, blank: Cell) -> List<List<Cell>> {
 // may repeat. The missing rows that adjoin one get the blank, and all other rows stay as they were.
 pub fn Repair.accepting<Cell: Copy>(self, starts: [Int], blank: Cell) -> Accepted<Cell>
     fails ChoiceProblem {
+  claim if describes(@slips, @sources) {
+    succeeds == (names_stretches(starts, @slips) and is_orderly_choice(starts, @slips, @sources))
+  }
+
+  claim if fails :no_stretch(row) { is_first_stray_start(row, starts, @slips) }
+  claim if fails :needs_stretch(row, needed) {
+    names_stretches(starts, @slips)
+      and starts.has(row)
+      and starts_stretch(needed, @slips)
+      and not starts.has(needed)
+  }
+
+  claim if succeeds {
+    every original: List<List<Cell>> {
+      if is_repair_of(self, original) { shows_choice(result, self, original, starts, blank) }
+    }
+  }
+
   sources = accepted_sources(@slips, @sources, starts)
 
   // The caller's table is worked out again, since one that was passed in could have changed.
   repaired = @filled_with(blank)
   var rows = restored(repaired, @block, @sources, @extra)
+  spec unmoved = rows
   extra = extra_cells(rows, @block, unplaced_values(sources))
   for row, source in sources {
+    invariant rows.size == unmoved.size and every at in 0..rows.size {
+      identical(rows[at], if at < row and sources[at] != at { repaired[at] } else { unmoved[at] })
+    }
+
     if source != row { rows[row] = repaired[row] }
+  }
+
+  prove every original: List<List<Cell>> {
+    if is_repair_of(self, original) {
+      shows_saved(rows, original, @block, sources, blank) and shows_extra(extra, original, @block)
+    }
+  } by {
+    if is_repair_of(self, original) {
+      filled_is_saved(repaired, self, original, blank)
+      prove every row in 0..rows.size { is_same_row(unmoved[row], original[row]) } by {
+        row_is_restored(unmoved, repaired, self, original, blank, row)
+      }
+    }
   }
 
   Accepted { rows, missing: empty_rows(sources), extra }
@@ -150,6 +189,8 @@ pub fn repair_column<Cell: Copy>(
   claim if fails :weak_pin(row) { puzzle.is_weak_pin(row) }
 
   claim if succeeds { is_faithful(result, rows, only_column(column), options) }
+  claim if succeeds { rows.is_empty() or result.block == only_column(column) }
+  claim if succeeds { is_repair_of(result, rows) }
   claim if succeeds { puzzle.weighs_no_negative() }
   claim if succeeds { lists_misfits(result.misfits, result.sources, puzzle) }
   claim if succeeds { tells_unsure(result.unsure, result.sources, puzzle) }
@@ -206,6 +247,7 @@ pub fn repair_block<Cell: Copy>(
   claim if fails :weak_pin(row) { puzzle.is_weak_pin(row) }
 
   claim if succeeds { is_faithful(result, rows, block, options) }
+  claim if succeeds { result.block == block and is_repair_of(result, rows) }
   claim if succeeds { puzzle.weighs_no_negative() }
   claim if succeeds { lists_misfits(result.misfits, result.sources, puzzle) }
   claim if succeeds { tells_unsure(result.unsure, result.sources, puzzle) }
