@@ -126,6 +126,15 @@ test "accepting every stretch gives the whole repair, and accepting none gives t
   expect repair.accepting([], blank) == Accepted { rows: proposal.rows, missing: [], extra: [] }
 }
 
+test "whole slips are never refused" (seed: u64) {
+  repair = drawn_proposal(seed).repair
+  var rng = random.new(seed +% 1)
+  slips = repair.slips.filter(_ => rng.below(2) == 0)
+  starts = slips.flat_map(slip => slip.stretches).map(stretch => Int(stretch.start))
+  expect repair.accepting(starts, blank).missing
+    == repair.missing.filter(row => slips.any(slip => slip.start <= row < slip.end))
+}
+
 test "those tables have plenty of choices that are refused, and of others that split a slip" {
   var refused = 0, split = 0
   for seed in 0..100 {
