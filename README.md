@@ -71,8 +71,9 @@ Row 1 is missing.
 X, in row 4, is extra.
 ```
 An accepted stretch's `rows` are as in the preview, and the missing rows that adjoin it get your
-blank. Every other row is as it was in the table that you passed in, even if you pinned it. `missing`
-and `extra` are for just what was applied. It fails with the first `ChoiceProblem` that applies:
+blank. Every other row is as it was in the table that you passed in, even if you pinned it.
+`missing` and `extra` are for just what was applied. It fails with the first `ChoiceProblem` that
+applies:
 
 | ChoiceProblem | Meaning |
 |-|-|
@@ -257,9 +258,16 @@ These are proved for tables of any length, and for a score that could give any a
   and its choices are exact and in order. Without one, `unsure` is none.
 - The preview has each value where `sources` says, and the other columns are unchanged.
   `filled_with` gives that same table, with your blank in just the holes.
-- A call fails for just the six reasons above. Its `Problem` is one that applies, and names the
-  rows that the table above says. It's only `negative_score` if none of the first three applies,
-  and only about a pin if none of the first four does.
+- `accepting` moves just the values of the stretches that you name, and puts your blank in just the
+  missing rows that adjoin them. Every other cell is as it was. The values stay in order, none is
+  used twice, and `missing` and `extra` are exact for that table.
+- Accepting every stretch gives the table that `filled_with` does, and accepting none gives yours.
+- `accepting` fails just if you name a row at which no stretch starts, or if a value would be used
+  twice or be out of order. `no_stretch` comes first, and names the topmost such row.
+  `needs_stretch` names a stretch that you accepted and one that you didn't.
+- Each of the three calls fails for just the six reasons above. Its `Problem` is one that applies,
+  and names the rows that the table above says. It's only `negative_score` if none of the first
+  three applies, and only about a pin if none of the first four does.
 - A pin is only called impossible if no repair is allowed. It's only called weak if a repair that's
   the best, in the sense above, has such a slip. Where repairs tie, another may not have one.
 - If a call succeeds, then no repair that it could have chosen has a value that scores below 0,
@@ -268,14 +276,17 @@ These are proved for tables of any length, and for a score that could give any a
   that exist.
 
 **Where the proofs stop**
-- They're for `align`, and for tables of Text and of Int. Other types of cell run the same code.
+- They're for `align`, and for tables of Text and of Int. Other types of cell run the same code. The
+  rule on accepting every stretch or none is stated just for Text.
+- Those on `accepting` are for a result as a call gave it. If you edit its fields first, it may
+  panic.
 - They take it that your score returns an answer for any value in any row of the table.
 - They leave out running out of memory. That includes the one panic that they allow, which is an
   overflow in counting a grid of 2^63 or more cells (`trail_count`).
 - "Best" and `gain` go by your score, where a row that's left empty scores 0. The best repair may
   not be what really happened to the table, and it may move values that were right.
 
-`stet add` still reports 32 unproved guards, since it doesn't use these claims. They stay in your
+`stet add` still reports 39 unproved guards, since it doesn't use these claims. They stay in your
 build as run-time checks, and the last rule above says that only that overflow can fail.
 
 **Only tested:** that planted deletions and insertions are found in exactly their rows, that
@@ -287,4 +298,7 @@ is this: a slip that has one stretch with a margin of 1, and gains your margin, 
 just the same rows, and so doesn't run on to join the next. A slip of several stretches may run on.
 The tests also compare the search with every possible repair of up to six rows, and with a plain
 search of 80 rows that have repeated values and confirmed rows. They do the same for pins and unsure
-rows, on shorter tables. The time, memory and number of searches above were measured by hand.
+rows, on shorter tables. It's only tested that `needs_stretch` names the topmost such stretch and
+the neighbor that it needs, and that whole slips are never refused. The tests compare every choice
+of stretches with a plain model, in tables of up to 39 rows. The time, memory and number of searches
+above were measured by hand.
