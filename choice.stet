@@ -47,11 +47,6 @@ pub fn accepted_sources(slips: [Slip], sources: [Size?], starts: [Int]) -> List<
   accepted = Set.of(starts)
   var chosen = List<Size?>.filled_by(sources.size, row => row)
   for index, slip in slips {
-    invariant chosen.size == sources.size
-    invariant if is_sound {
-      every done in 0..index { lacks_nothing(starts, slips[done]) }
-    }
-
     invariant every row in 0..sources.size {
       chosen[row]
         == if any done in 0..index {
@@ -65,7 +60,6 @@ pub fn accepted_sources(slips: [Slip], sources: [Size?], starts: [Int]) -> List<
 
     spec before = chosen
     for at, stretch in slip.stretches {
-      invariant chosen.size == sources.size
       invariant if is_sound {
         every done in 0..at {
           not lacks_above(starts, slip, done) and not lacks_below(starts, slip, done)

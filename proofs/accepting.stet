@@ -62,12 +62,6 @@ proof fn span_goes_with(slip: Slip, sources: [Size?], at: Int, row: Int) {
   claim goes_with(row, slip.stretches[at], sources) == is_in_span(row, slip, at)
 
   stretches_are_sorted(slip, sources, slip.stretches.size)
-  top = if at == 0 { slip.start } else { slip.stretches[at - 1].end }
-  bottom = if at + 1 == slip.stretches.size { slip.end } else { slip.stretches[at + 1].start }
-  prove source_at(sources, top - 1) is not none
-  prove source_at(sources, bottom) is not none
-  prove every between in top..slip.stretches[at].start { source_at(sources, between) is none }
-  prove every between in slip.stretches[at].end..bottom { source_at(sources, between) is none }
 }
 
 // The row is in the span of one of the slip's first `count` stretches, which is accepted.
@@ -105,14 +99,7 @@ proof fn stretch_decides(
   require slips[index].stretches[at].start <= row < slips[index].stretches[at].end
   claim is_applied(row, starts, slips, sources) == starts.has(slips[index].stretches[at].start)
 
-  stretches_are_sorted(slips[index], sources, slips[index].stretches.size)
   prove source_at(sources, row) is not none
-  prove goes_with(row, slips[index].stretches[at], sources)
-  prove every slip in slips {
-    every stretch in slip.stretches {
-      if goes_with(row, stretch, sources) { stretch.start == slips[index].stretches[at].start }
-    }
-  }
 }
 
 pub proof fn lack_breaks_order(
@@ -132,9 +119,6 @@ pub proof fn lack_breaks_order(
   stretch_decides(starts, slips, sources, index, first, upper)
   stretch_decides(starts, slips, sources, index, first + 1, lower)
   prove 0 <= upper < lower < sources.size
-  prove chosen_source(upper, starts, slips, sources) is some(a)
-    and chosen_source(lower, starts, slips, sources) is some(b)
-    and a >= b
 }
 
 // An accepted stretch's values come from below each row above it that isn't applied.
@@ -154,11 +138,8 @@ proof fn stays_below(
   decreases at
 
   stretch = slip.stretches[at]
-  prove not is_in_span(row, slip, at) and not lacks_above(starts, slip, at)
   prove sources[stretch.start] == stretch.start + stretch.offset
-  if at == 0 {
-    prove sources[slip.start - 1] == slip.start - 1
-  } else if starts.has(slip.stretches[at - 1].start) {
+  if at > 0 and starts.has(slip.stretches[at - 1].start) {
     upper = slip.stretches[at - 1]
     stays_below(starts, slip, sources, slips, at - 1, row)
     prove sources[upper.start] == upper.start + upper.offset
@@ -182,11 +163,8 @@ proof fn stays_above(
   decreases slip.stretches.size - at
 
   stretch = slip.stretches[at]
-  prove not is_in_span(row, slip, at) and not lacks_below(starts, slip, at)
   prove sources[stretch.end - 1] == stretch.end - 1 + stretch.offset
-  if at + 1 == slip.stretches.size {
-    prove sources[slip.end] == slip.end
-  } else if starts.has(slip.stretches[at + 1].start) {
+  if at + 1 < slip.stretches.size and starts.has(slip.stretches[at + 1].start) {
     lower = slip.stretches[at + 1]
     stays_above(starts, slip, sources, slips, at + 1, row)
     prove sources[lower.end - 1] == lower.end - 1 + lower.offset
@@ -268,18 +246,6 @@ pub proof fn spans_are_chosen(chosen: [Size?], starts: [Int], slips: [Slip], sou
   }
 }
 
-proof fn slip_has_stretch(slip: Slip, sources: [Size?]) {
-  require keeps_order(sources, 0, sources.size), has_plain_gaps(sources)
-  require is_slip(slip, sources), is_whole_slip(sources, slip.start, slip.end)
-  claim slip.stretches.size > 0
-
-  if slip.stretches.size == 0 {
-    prove every row in slip.start..slip.end { sources[row] is none }
-    prove sources[slip.end - 1] is none
-    prove any row in 0..sources.size { sources[row] == slip.end - 1 }
-  }
-}
-
 proof fn spans_cover(starts: [Int], slip: Slip, row: Int, at: Int) {
   require 0 <= at < slip.stretches.size,
     every stretch in slip.stretches { starts.has(stretch.start) }
@@ -308,7 +274,6 @@ pub proof fn all_stretches_are_everything(starts: [Int], slips: [Slip], sources:
     } by {
       if slip.start <= row < slip.end {
         slip_is_whole(slips, sources, index)
-        slip_has_stretch(slip, sources)
         stretches_are_sorted(slip, sources, slip.stretches.size)
         spans_cover(starts, slip, row, slip.stretches.size - 1)
       }

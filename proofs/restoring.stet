@@ -41,9 +41,7 @@ pub proof fn row_is_restored<Cell>(
 
   claim is_same_row(rows[row], original[row])
 
-  if repair.sources.has(row) {
-    prove any at in 0..rows.size { repair.sources[at] == row }
-  } else {
+  if not repair.sources.has(row) {
     prove any value in repair.extra { value.row == row }
   }
 }
