@@ -246,10 +246,10 @@ These are proved for tables of any length, and for a score that could give any a
 - Each slip gains at least the margin, and one margin for each of its stretches.
 - The repair is the best that's allowed: it has the highest gain, less one margin for each stretch.
   A tie goes to more stretches, and then to fewer changed rows. The exception is that a slip may
-  stop where one would stop with a margin of 1, even if running on ranks higher.
-- A clear slip is never passed over. If shifting a run of rows that aren't confirmed or pinned by
-  one offset, within `max_offset`, would gain the margin after its charges, then a slip is proposed
-  that overlaps or touches that run.
+  start or stop where one would with a margin of 1, even if moving the row beside it ranks higher.
+- A clear slip is never passed over: a slip is proposed that overlaps or touches it, though it may
+  not mend all of it. A clear slip is a run of rows, none confirmed or pinned, that would gain the
+  margin after its charges if it were shifted by one offset within `max_offset`.
 - The slips, stretches and missing rows are just those in `sources`, and each slip's `gain` is the
   change in its rows' scores, less its charges.
 - The misfits are just the unconfirmed rows whose value scores 0 after the repair. Each unconfirmed
@@ -265,11 +265,13 @@ These are proved for tables of any length, and for a score that could give any a
 - `accepting` fails just if you name a row at which no stretch starts, or if a value would be used
   twice or be out of order. `no_stretch` comes first, and names the topmost such row.
   `needs_stretch` names a stretch that you accepted and one that you didn't.
-- Each of the three calls fails for just the six reasons above. Its `Problem` is one that applies,
-  and names the rows that the table above says. It's only `negative_score` if none of the first
+- Each of the three calls fails for just the six reasons under "Calls". Its `Problem` is one that
+  applies, and names the rows that it says there. It's only `negative_score` if none of the first
   three applies, and only about a pin if none of the first four does.
-- A pin is only called impossible if no repair is allowed. It's only called weak if a repair that's
-  the best, in the sense above, has such a slip. Where repairs tie, another may not have one.
+- A pin is only called impossible if no repair is allowed.
+- A pin is only called weak if its slip doesn't gain its margins in the best repair. Another repair
+  may keep your pins and gain its margins. Because of the exception above, that one may even rank
+  higher, so pinning a row just as it was proposed can fail (bug 2 in REVIEWS.md).
 - If a call succeeds, then no repair that it could have chosen has a value that scores below 0,
   outside the confirmed rows.
 - Every call ends, and none panics unless your score does. `align` only asks your score about rows
@@ -280,6 +282,11 @@ These are proved for tables of any length, and for a score that could give any a
   rule on accepting every stretch or none is stated just for Text.
 - Those on `accepting` are for a result as a call gave it. If you edit its fields first, it may
   panic.
+- The rules on gaps, pins, the margin, `misfits` and `unsure` are about the whole repair. If you
+  accept only some stretches, a pin may not be kept, and a value that the whole repair would have
+  placed may end up in `extra`.
+- They say that a call ends, but not how soon. Damage that repeats all down a long table can take
+  minutes (bug 1 in REVIEWS.md).
 - They take it that your score returns an answer for any value in any row of the table.
 - They leave out running out of memory. That includes the one panic that they allow, which is an
   overflow in counting a grid of 2^63 or more cells (`trail_count`).
@@ -287,18 +294,23 @@ These are proved for tables of any length, and for a score that could give any a
   not be what really happened to the table, and it may move values that were right.
 
 `stet add` still reports 39 unproved guards, since it doesn't use these claims. They stay in your
-build as run-time checks, and the last rule above says that only that overflow can fail.
+build as run-time checks, and the rule on panics says that only that overflow can fail.
 
-**Only tested:** that planted deletions and insertions are found in exactly their rows, that
-scattered typos aren't taken for a slip, that a slip can be repaired without the others, that your
-score is only asked about a value where it may go, which of the first three `Problem`s comes first,
-the wording of each, that a `leeway` doesn't change the repair, that eight lookups settle a hole in
-a town of 200 rows, and that a million rows can be repaired, with or without pins and a `leeway`. So
-is this: a slip that has one stretch with a margin of 1, and gains your margin, is proposed over
-just the same rows, and so doesn't run on to join the next. A slip of several stretches may run on.
+**Only tested**
+- Deletions and insertions are found in exactly their rows, if they lie well apart and each value
+  fits just one row. Scattered typos aren't taken for a slip.
+- Eight lookups settle a hole in a town of 200 rows, if there are enough towns below it to gain the
+  margin.
+- A slip can be repaired without the others, and `accepting` never refuses whole slips.
+- `needs_stretch` names the topmost stretch that needs a neighbor, and that neighbor.
+- A slip that has one stretch with a margin of 1, and gains your margin, is proposed over just the
+  same rows. So it doesn't run on to join the next, as a slip of several stretches may.
+- Your score is only asked about a value where it may go.
+- The first three `Problem`s come in the order that's listed, and each `Problem` is worded rightly.
+- A `leeway` doesn't change the repair.
+- A million rows can be repaired, with or without pins and a `leeway`.
+
 The tests also compare the search with every possible repair of up to six rows, and with a plain
 search of 80 rows that have repeated values and confirmed rows. They do the same for pins and unsure
-rows, on shorter tables. It's only tested that `needs_stretch` names the topmost such stretch and
-the neighbor that it needs, and that whole slips are never refused. The tests compare every choice
-of stretches with a plain model, in tables of up to 39 rows. The time, memory and number of searches
-above were measured by hand.
+rows, on shorter tables. They compare every choice of stretches with a plain model, in tables of up
+to 39 rows. The time, memory and number of searches under "Calls" were measured by hand.
