@@ -78,3 +78,72 @@ copy, and looked there at the repair that bug 2 refuses. None of it showed anoth
 - The largest score, `max_offset` and `leeway`, and the largest and smallest rows in pins and starts.
 - A million rows that all tie, are all pinned, or have every third row confirmed. Each took under
   2 s.
+
+## 2027-01-09, a second review, of f68e982
+One bug, which is in README.md's lookup example. I found no new one in the package's own calls. The
+code hasn't changed, so bugs 1 and 2 are still open. The numbers carry on from above, and the score
+and options are the same unless a case says otherwise.
+
+### Bug 3: one mistyped code makes the README's lookups give people each other's codes
+**Input.** The example under "Settling a sorted list", with just these three rows changed. Emil's
+code was deleted, and Cem's 10119 is mistyped as 10191. Every lookup is answered truly.
+```stet
+["Ben", "Berlin", "10117"],
+["Cem", "Berlin", "10191"],
+["Dora", "Berlin", "10178"],
+```
+**Right answer.** Dora keeps her 10178 and Emil's code is missing, as happens without the typo. Or
+else the rows stay unsure. Looking up Cem showed that his code is wrong, but not that he has the
+hole.
+
+**What it did.** It looked up Cem alone, and ended with nothing in `unsure` or `misfits`. Dora's
+right code went to Emil, and she got Cem's:
+```text
+Cem Berlin ?
+Dora Berlin 10191
+Emil Berlin 10178
+```
+The package kept the pin that it was given, but it's the pin that README.md says to give. I ran that
+loop on 3,000 lists of 20 towns of 50 rows, each with one deletion in its top half. With no typos,
+all ended right. With 1% of codes mistyped so that they still fit their town, 84 ended with other
+rows wrong and no warning. Up to 22 rows that had been right were spoiled.
+
+### For the owner to decide
+README.md or NOTES.md allows each of these, but they could hurt a user.
+
+7. **How should a sorted list be settled if neighbors share a postal code?** A pin names a row, and
+   a lookup only gives a code. The example says that no two codes are the same, which is rare in a
+   real list. On the lists of bug 3, with no typos and ten codes to a town, 2,999 of 3,000 runs
+   failed, nearly all with `impossible_pin`. When I pinned the first of the row's `choices` that had
+   the code, none failed, but 458 ended with up to 34 wrong rows and no warning.
+8. **Should confirming a row that's right cost another row its value?** The rows should hold
+   `abcdeefghij`, and the column is `acdeefghij.`, which is repaired to `a_cdeefghij`. Row 4 has an
+   e before and after. Confirm it, or pin it to itself, and the repair is `a_cde_fghij`: row 5 is
+   missing, and a right e is extra.
+9. **Should a slip run on over rows that the score can't judge?** The first six rows should hold
+   `abcdef`, nothing scores in the last six, and the column is `acdefXpqrstu`. The proposal is
+   `a_cdefXpqrst`, since running to the bottom saves a charge. It moves all six with no gain in
+   fit, and it's one stretch, so `accepting` can't leave them out. They're misfits whether they move
+   or not. A `leeway` of 5 lists them as unsure.
+10. **Should `misfits` depend on a score of exactly 0?** In the table of item 6, let a wrong letter
+    score 1, as a score of likeness might. The same half-done repair comes back with no misfits, so
+    without a `leeway` nothing hints that `max_offset` is too small.
+11. **Should `accepting` notice that my table has changed?** In the table of item 5, with no pin,
+    accept [2], save, and edit another cell. Then accept [7] from the same result, and save again.
+    The first repair and the edit are both gone, since it gives the table as it was at the call.
+
+### What else I tried
+All of this ran from separate projects that added the package. None of it showed another bug.
+- Releasing a program that imports it, with cells of Text and F64, and with `align` over records.
+  `must only panic explicitly` passes. `must not panic` is refused, after three minutes of proving.
+- Saving a result as JSON and accepting from the copy, and calling again on a half-accepted table.
+- Four things that are only tested, on 150,000 tables with random graded scores, pins and confirmed
+  rows: where the score is asked, that a `leeway` changes nothing, that whole slips can be accepted,
+  and that a slip of one stretch keeps its rows at a higher margin. All held.
+- 300,000 damaged tables, called again with a higher `max_offset`, or with an unmoved row confirmed.
+  The first never gave a repair that ranks lower. The second changed the repair 47 times.
+- 1.4 million true pins, where the true repair gains its margins. 24 were refused.
+- A million rows with dense damage that doesn't repeat, in 48 mixes of density, town size and
+  options. Each took under 1 s. Accepting all 100,000 stretches of one slip took 0.13 s.
+- Rows of 1,000 cells, cells of 20 kB, and a development build. None was unduly slow.
+- A `max_offset` as large as the table. 10,000 rows took 4.5 s, and a million ran out of memory.
