@@ -1,5 +1,6 @@
 // lookups.stet is README.md's example of settling a sorted list, which callers copy.
 
+import random
 import system { FakeStdout }
 
 const readme: [u8] = embed "../README.md"
@@ -54,4 +55,106 @@ test "neighbors who share a code both keep it" {
 test "the rows that no lookup can settle are named" {
   expect outcome("10115 10191 10178 10179 50667")
     == ["10115 10191 ? 10178 10179", "Ben is still unsure.", "Cem is still unsure."]
+}
+
+const town_size = 12
+const size = 8 * town_size
+
+// A sorted list in which each person is named by their row. A code starts with its town's number.
+data Customers {
+  true_codes: List<Text>,
+  // Each person's code as it was typed.
+  typed: List<Text>,
+  // The typed codes, after any cells were deleted or inserted.
+  column: List<Text>,
+}
+
+// Up to `sharing` neighbors have each code. A mistyped code still fits its town.
+fn customers(sharing: Int, has_typos: Bool, edit rng: random.Rng) -> Customers {
+  true_codes = List.filled_by(size, row => "{row / town_size}-{row / sharing}")
+  typed = true_codes.map(code => if has_typos and rng.below(6) == 0 { "{code}x" } else { code })
+  Customers { true_codes, typed, column: typed }
+}
+
+// The damage is in the top half, so that there are enough towns below it to gain the margin.
+fn Customers.delete_one(edit self, edit rng: random.Rng) {
+  @column.remove(rng.below(size / 2))
+  @column.push("")
+}
+
+fn Customers.rows(self) -> List<List<Text>> {
+  List<List<Text>>.filled_by(size, row => ["{row}", "{row / town_size}-", @column[row]])
+}
+
+fn fits_town(code: Text, row: [Text]) -> Int {
+  if code.starts_with(row[1]) { 10 } else { 0 }
+}
+
+// Returns the last repair, the pins and the rows that were looked up.
+fn Customers.settled(self) -> (Repair<Text>, List<Pin>, List<Int>) {
+  var options = usual, asked = List<Int>()
+  repair = settle(@rows(), edit options, fits_town, name => {
+    row = name.to_int() else panic("{name} isn't in the list")
+    asked.push(row)
+    @true_codes[row]
+  })
+
+  (repair, options.pins, asked)
+}
+
+fn unsure_rows(repair: Repair<Text>) -> List<Int> {
+  (repair.unsure else panic("there's a leeway")).map(entry => Int(entry.row))
+}
+
+// Whoever isn't listed as unsure has their own code, or none.
+fn Customers.expect_no_mixup(self, repair: Repair<Text>) {
+  unsure = unsure_rows(repair)
+  for row, source in repair.sources {
+    if source is some(from) and not unsure.has(row) { expect @column[from] == @typed[row] }
+  }
+}
+
+type Sharing = Int where 1 <= it <= 6
+
+test "typos give nobody another's code without a warning" (seed: u64) {
+  var rng = random.new(seed)
+  var list = customers(1, true, edit rng)
+  list.delete_one(edit rng)
+  (repair, _, _) = list.settled()
+  list.expect_no_mixup(repair)
+  expect repair.missing.size == 1
+}
+
+test "nor do shared codes" (sharing: Sharing, seed: u64) {
+  var rng = random.new(seed)
+  var list = customers(sharing, false, edit rng)
+  list.delete_one(edit rng)
+  (repair, _, _) = list.settled()
+  list.expect_no_mixup(repair)
+  expect repair.missing.size == 1
+}
+
+test "a row is only pinned to the code that was looked up, if just one choice had it" (
+  sharing: Sharing,
+  has_typos: Bool,
+  seed: u64,
+) {
+  var rng = random.new(seed)
+  var list = customers(sharing, has_typos, edit rng)
+  list.delete_one(edit rng)
+  (repair, pins, asked) = list.settled()
+
+  // Nobody is asked twice, and nobody is left unsure without being asked.
+  expect Set.of(asked).size == asked.size and unsure_rows(repair).all(row => asked.has(row))
+
+  for at, pin in pins {
+    before = repair_column(list.rows(), 2, Options { ..usual, pins: pins[..at] }, fits_town)
+    entry = (before.unsure else []).first_where(entry => entry.row == pin.row)
+      else panic("row {pin.row} wasn't unsure")
+    code = list.true_codes[pin.row]
+    source = pin.source else panic("row {pin.row} was pinned as missing")
+    expect asked.has(pin.row) and list.column[source] == code
+    expect entry.choices.count(choice => choice is some(from) and list.column[from] == code) == 1
+    expect entry.choices.any(choice => choice == source)
+  }
 }
