@@ -33,6 +33,8 @@ for now just such a choice fails, and names the stretch that it needs.
 16. A stretch that I didn't accept is never applied.
 17. Accepting every stretch gives the whole preview with my blank, and accepting none gives my table
     as it is.
+18. README.md's lookups only pin a row to the code that was looked up for it, and only if just one
+    of its choices has that code.
 
 ## Other rules
 - The caller names the suspect column. To try several, call once for each.

@@ -89,20 +89,27 @@ can have values that the whole repair would have placed.
 ## Settling a sorted list
 If your list is sorted by town, each code fits every row of its town, so the score can't tell which
 of them lost its code. Give a `leeway`, and the result lists the rows that are `unsure`. Look up the
-middle of a run of them, pin what you find, and call again. Each lookup settles about half the run.
+middle of a run of them, pin what you find, and call again. Each pin settles about half the run.
+
+A code can't always show where its row's value is. So **pin a row only if exactly one of its
+`choices` has the code that you looked up.** Otherwise pin nothing, and try another unsure row. This
+example, which is demo/lookups.stet, never looks up a row twice. When there's none left to try, it
+prints the table and names any rows that are still unsure.
 
 ```stet
 import data/slipped { Options, Pin, Repair, repair_column }
 
 const usual = Options { max_offset: 5, change_cost: 5, margin: 10, leeway: 5 }
 
-// This stands for asking the customer. Here no two have the same code.
+// This stands for asking the customer.
 table look_up(name: Str) -> Str {
   "Ada"  => "10115"
   "Ben"  => "10117"
   "Cem"  => "10119"
   "Dora" => "10178"
   "Emil" => "10179"
+  "Finn" => "50667"
+  "Gina" => "20095"
   else   => "unknown"
 }
 
@@ -124,25 +131,31 @@ fn settle(
   score: pure fn(Text, [Text]) -> Int,
   ask: fn(Str) -> Text,
 ) -> Repair<Text> {
+  var asked = Set<Size>()
   loop {
     repair = repair_column(rows, 2, options, score)
     unsure = repair.unsure else panic("there's a leeway")
-    if unsure.is_empty() { return repair }
+    untried = unsure.filter(entry => not asked.has(entry.row))
+    if untried.is_empty() { return repair }
 
-    // Take the middle of the first run of unsure rows.
+    // Take the middle of the first run of rows that haven't been looked up.
     var length = 1
-    while unsure.get(length)?.row == unsure[0].row + length { length += 1 }
-    asked = unsure[length / 2].row
-    Console.print("{unsure.size} rows are unsure, so look up {rows[asked][0]}.")
+    while untried.get(length)?.row == untried[0].row + length { length += 1 }
+    middle = untried[length / 2]
+    Console.print("{unsure.size} rows are unsure, so look up {rows[middle.row][0]}.")
+    code = ask(rows[middle.row][0])
+    asked.add(middle.row)
 
-    // If no row has that code, the source is none, which pins the row as missing.
-    code = ask(rows[asked][0])
-    options.pins.push(Pin { row: asked, source: rows.find_where(row => row[2] == code) })
+    // A code only shows where the row's value is if exactly one of the row's choices has it.
+    sources = middle.choices.filter(choice => choice is some(source) and rows[source][2] == code)
+    if sources is [some(source)] { options.pins.push(Pin { row: middle.row, source }) }
   }
 }
 
 fn print_outcome(repair: Repair<Text>) {
-  for row in repair.filled_with("?") { Console.print(row.join(" ")) }
+  rows = repair.filled_with("?")
+  for row in rows { Console.print(row.join(" ")) }
+  for entry in repair.unsure else [] { Console.print("{rows[entry.row][0]} is still unsure.") }
 }
 
 fn main() {
@@ -157,12 +170,13 @@ fn main() {
   ]
 
   var options = usual
-  print_outcome(settle(rows, edit options, (code, row) => fit(code, row), name => look_up(name)))
+  print_outcome(settle(rows, edit options, fit, name => look_up(name)))
 }
 ```
 ```text
 5 rows are unsure, so look up Cem.
 2 rows are unsure, so look up Ben.
+2 rows are unsure, so look up Ada.
 Ada Berlin 10115
 Ben Berlin ?
 Cem Berlin 10119
@@ -171,6 +185,11 @@ Emil Berlin 10179
 Finn Cologne 50667
 Gina Hamburg 20095
 ```
+- **A code that isn't found may be mistyped rather than missing,** so it pins nothing. The rows
+  beside it usually show which it is. Check any that are still unsure by hand.
+- **A mistyped code whose neighbor shares the true one can still mislead it.** The neighbor's code
+  is then the only match, so the row is pinned to that. Other rows may then get the wrong codes,
+  with none listed as unsure.
 - **Start with a `leeway` equal to your `change_cost`.** With less, two holes that lie apart can be
   proposed as one, with no row listed, since a second hole costs one more change.
 - **A row that isn't listed can still be wrong.** The list only says where repairs that score about
@@ -319,8 +338,11 @@ build as run-time checks, and the rule on panics says that only that overflow ca
 **Only tested**
 - Deletions and insertions are found in exactly their rows, if they lie well apart and each value
   fits just one row. Scattered typos aren't taken for a slip.
-- Eight lookups settle a hole in a town of 200 rows, if there are enough towns below it to gain the
-  margin.
+- Eight true pins settle a hole in a town of 200 rows, if there are enough towns below it to gain
+  the margin. The example may take more lookups, since some of them pin nothing.
+- The example's lookups only pin a row to the code that was looked up for it, and only if just one
+  of its choices has that code. After a deletion in a list with typos, or in one with shared codes,
+  nobody has another's code unless they're named as unsure.
 - A slip can be repaired without the others, and `accepting` never refuses whole slips.
 - `needs_stretch` names the topmost stretch that needs a neighbor, and that neighbor.
 - A slip that has one stretch with a margin of 1, and gains your margin, is proposed over just the

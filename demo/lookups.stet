@@ -2,13 +2,15 @@ import slipped { Options, Pin, Repair, repair_column }
 
 const usual = Options { max_offset: 5, change_cost: 5, margin: 10, leeway: 5 }
 
-// This stands for asking the customer. Here no two have the same code.
+// This stands for asking the customer.
 table look_up(name: Str) -> Str {
   "Ada"  => "10115"
   "Ben"  => "10117"
   "Cem"  => "10119"
   "Dora" => "10178"
   "Emil" => "10179"
+  "Finn" => "50667"
+  "Gina" => "20095"
   else   => "unknown"
 }
 
@@ -30,25 +32,31 @@ fn settle(
   score: pure fn(Text, [Text]) -> Int,
   ask: fn(Str) -> Text,
 ) -> Repair<Text> {
+  var asked = Set<Size>()
   loop {
     repair = repair_column(rows, 2, options, score)
     unsure = repair.unsure else panic("there's a leeway")
-    if unsure.is_empty() { return repair }
+    untried = unsure.filter(entry => not asked.has(entry.row))
+    if untried.is_empty() { return repair }
 
-    // Take the middle of the first run of unsure rows.
+    // Take the middle of the first run of rows that haven't been looked up.
     var length = 1
-    while unsure.get(length)?.row == unsure[0].row + length { length += 1 }
-    asked = unsure[length / 2].row
-    Console.print("{unsure.size} rows are unsure, so look up {rows[asked][0]}.")
+    while untried.get(length)?.row == untried[0].row + length { length += 1 }
+    middle = untried[length / 2]
+    Console.print("{unsure.size} rows are unsure, so look up {rows[middle.row][0]}.")
+    code = ask(rows[middle.row][0])
+    asked.add(middle.row)
 
-    // If no row has that code, the source is none, which pins the row as missing.
-    code = ask(rows[asked][0])
-    options.pins.push(Pin { row: asked, source: rows.find_where(row => row[2] == code) })
+    // A code only shows where the row's value is if exactly one of the row's choices has it.
+    sources = middle.choices.filter(choice => choice is some(source) and rows[source][2] == code)
+    if sources is [some(source)] { options.pins.push(Pin { row: middle.row, source }) }
   }
 }
 
 fn print_outcome(repair: Repair<Text>) {
-  for row in repair.filled_with("?") { Console.print(row.join(" ")) }
+  rows = repair.filled_with("?")
+  for row in rows { Console.print(row.join(" ")) }
+  for entry in repair.unsure else [] { Console.print("{rows[entry.row][0]} is still unsure.") }
 }
 
 fn main() {
@@ -63,5 +71,5 @@ fn main() {
   ]
 
   var options = usual
-  print_outcome(settle(rows, edit options, (code, row) => fit(code, row), name => look_up(name)))
+  print_outcome(settle(rows, edit options, fit, name => look_up(name)))
 }
