@@ -158,3 +158,10 @@ test "a row is only pinned to the code that was looked up, if just one choice ha
     expect entry.choices.any(choice => choice == source)
   }
 }
+
+test "the rows between an insertion and a deletion in one town are unsure" {
+  towns = "aaaaabbbbbccccc"
+  column = "aaaaaXbbbbccccc"
+  rows = List<List<Text>>.filled_by(15, row => ["{row}", towns[row..row + 1], column[row..row + 1]])
+  expect unsure_rows(repair_column(rows, 2, usual, fits_town)) == [5, 6, 7, 8, 9]
+}
