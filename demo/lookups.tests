@@ -82,6 +82,11 @@ fn Customers.delete_one(edit self, edit rng: random.Rng) {
   @column.push("")
 }
 
+fn Customers.insert_one(edit self, edit rng: random.Rng) {
+  @column.insert(rng.below(size / 2), "stray")
+  @column.truncate(size)
+}
+
 fn Customers.rows(self) -> List<List<Text>> {
   List<List<Text>>.filled_by(size, row => ["{row}", "{row / town_size}-", @column[row]])
 }
@@ -106,11 +111,13 @@ fn unsure_rows(repair: Repair<Text>) -> List<Int> {
   (repair.unsure else panic("there's a leeway")).map(entry => Int(entry.row))
 }
 
-// Whoever isn't listed as unsure has their own code, or none.
+// Whoever has a code that fits their town has their own, unless they're listed as unsure.
 fn Customers.expect_no_mixup(self, repair: Repair<Text>) {
   unsure = unsure_rows(repair)
   for row, source in repair.sources {
-    if source is some(from) and not unsure.has(row) { expect @column[from] == @typed[row] }
+    if source is some(from) and not unsure.has(row) and not repair.misfits.has(row) {
+      expect @column[from] == @typed[row]
+    }
   }
 }
 
@@ -122,7 +129,7 @@ test "typos give nobody another's code without a warning" (seed: u64) {
   list.delete_one(edit rng)
   (repair, _, _) = list.settled()
   list.expect_no_mixup(repair)
-  expect repair.missing.size == 1
+  expect repair.missing.size == 1 and repair.misfits.is_empty()
 }
 
 test "nor do shared codes" (sharing: Sharing, seed: u64) {
@@ -131,7 +138,27 @@ test "nor do shared codes" (sharing: Sharing, seed: u64) {
   list.delete_one(edit rng)
   (repair, _, _) = list.settled()
   list.expect_no_mixup(repair)
-  expect repair.missing.size == 1
+  expect repair.missing.size == 1 and repair.misfits.is_empty()
+}
+
+// Returns false if the lookups end in a weak pin, as they do if the faults all but cancel out.
+fn settles_two_faults(seed: u64) -> Bool {
+  var rng = random.new(seed)
+  var list = customers(1, false, edit rng)
+  for _ in 0..2 {
+    if rng.below(2) == 0 { list.delete_one(edit rng) } else { list.insert_one(edit rng) }
+  }
+
+  (repair, _, _) = list.settled() catch :weak_pin(_) { return false }
+  list.expect_no_mixup(repair)
+  true
+}
+
+test "nor do any two deletions or insertions" (seed: u64) { _ = settles_two_faults(seed) }
+
+test "most of those lists are settled, so that isn't an empty test" {
+  expect List.filled_by(40, seed => settles_two_faults(u64(seed))).count(is_settled => is_settled)
+    > 20
 }
 
 test "a row is only pinned to the code that was looked up, if just one choice had it" (
