@@ -99,7 +99,7 @@ prints the table and names any rows that are still unsure.
 ```stet
 import data/slipped { Options, Pin, Repair, repair_column }
 
-const usual = Options { max_offset: 5, change_cost: 5, margin: 10, leeway: 5 }
+const usual = Options { max_offset: 5, change_cost: 5, margin: 10, leeway: 10 }
 
 // This stands for asking the customer.
 table look_up(name: Str) -> Str {
@@ -174,9 +174,10 @@ fn main() {
 }
 ```
 ```text
-5 rows are unsure, so look up Cem.
-2 rows are unsure, so look up Ben.
-2 rows are unsure, so look up Ada.
+6 rows are unsure, so look up Dora.
+3 rows are unsure, so look up Ben.
+3 rows are unsure, so look up Ada.
+2 rows are unsure, so look up Cem.
 Ada Berlin 10115
 Ben Berlin ?
 Cem Berlin 10119
@@ -189,9 +190,11 @@ Gina Hamburg 20095
   beside it usually show which it is. Check any that are still unsure by hand.
 - **A mistyped code whose neighbor shares the true one can still mislead it.** The neighbor's code
   is then the only match, so the row is pinned to that. Other rows may then get the wrong codes,
-  with none listed as unsure.
-- **Start with a `leeway` equal to your `change_cost`.** With less, two holes that lie apart can be
-  proposed as one, with no row listed, since a second hole costs one more change.
+  with none listed as unsure, or a later lookup may end in `weak_pin`.
+- **Start with a `leeway` of twice your `change_cost`.** An insertion and a deletion in one town
+  leave the rows between them with their neighbors' codes, and it takes two changes to mend that.
+  With less, those rows may not be listed. The price is that lists with two faults took about twice
+  the lookups that they did at `change_cost`, and more of them ended in `weak_pin`.
 - **A row that isn't listed can still be wrong.** The list only says where repairs that score about
   as well disagree. If the true repair scores worse than that, or isn't allowed, it isn't counted.
 - **A `weak_pin` calls for a lower `margin` or `change_cost`, or a better score.** Your score gains
@@ -342,7 +345,9 @@ build as run-time checks, and the rule on panics says that only that overflow ca
   the margin. The example may take more lookups, since some of them pin nothing.
 - The example's lookups only pin a row to the code that was looked up for it, and only if just one
   of its choices has that code. After a deletion in a list with typos, or in one with shared codes,
-  nobody has another's code unless they're named as unsure.
+  nobody has another's code unless they're named as unsure. After any two deletions or insertions in
+  a list with neither, the same holds, or the lookups end in `weak_pin`. An inserted cell there fits
+  no town, and may stay as a misfit.
 - A slip can be repaired without the others, and `accepting` never refuses whole slips.
 - `needs_stretch` names the topmost stretch that needs a neighbor, and that neighbor.
 - A slip that has one stretch with a margin of 1, and gains your margin, is proposed over just the

@@ -95,16 +95,20 @@ fn fits_town(code: Text, row: [Text]) -> Int {
   if code.starts_with(row[1]) { 10 } else { 0 }
 }
 
-// Returns the last repair, the pins and the rows that were looked up.
-fn Customers.settled(self) -> (Repair<Text>, List<Pin>, List<Int>) {
+// The lookups' repair is none if they ended in a weak pin.
+data Settled { repair: Repair<Text>?, pins: List<Pin>, asked: List<Int> }
+
+fn Customers.settled(self) -> Settled {
   var options = usual, asked = List<Int>()
   repair = settle(@rows(), edit options, fits_town, name => {
     row = name.to_int() else panic("{name} isn't in the list")
     asked.push(row)
     @true_codes[row]
-  })
+  }) catch :weak_pin(_) {
+    return Settled { repair: none, pins: options.pins, asked }
+  }
 
-  (repair, options.pins, asked)
+  Settled { repair, pins: options.pins, asked }
 }
 
 fn unsure_rows(repair: Repair<Text>) -> List<Int> {
@@ -127,7 +131,7 @@ test "typos give nobody another's code without a warning" (seed: u64) {
   var rng = random.new(seed)
   var list = customers(1, true, edit rng)
   list.delete_one(edit rng)
-  (repair, _, _) = list.settled()
+  repair = list.settled().repair else panic("a pin was weak")
   list.expect_no_mixup(repair)
   expect repair.missing.size == 1 and repair.misfits.is_empty()
 }
@@ -136,7 +140,7 @@ test "nor do shared codes" (sharing: Sharing, seed: u64) {
   var rng = random.new(seed)
   var list = customers(sharing, false, edit rng)
   list.delete_one(edit rng)
-  (repair, _, _) = list.settled()
+  repair = list.settled().repair else panic("a pin was weak")
   list.expect_no_mixup(repair)
   expect repair.missing.size == 1 and repair.misfits.is_empty()
 }
@@ -149,7 +153,7 @@ fn settles_two_faults(seed: u64) -> Bool {
     if rng.below(2) == 0 { list.delete_one(edit rng) } else { list.insert_one(edit rng) }
   }
 
-  (repair, _, _) = list.settled() catch :weak_pin(_) { return false }
+  repair = list.settled().repair else return false
   list.expect_no_mixup(repair)
   true
 }
@@ -169,10 +173,14 @@ test "a row is only pinned to the code that was looked up, if just one choice ha
   var rng = random.new(seed)
   var list = customers(sharing, has_typos, edit rng)
   list.delete_one(edit rng)
-  (repair, pins, asked) = list.settled()
+  Settled { repair, pins, asked } = list.settled()
+
+  // A pin can only be wrong, and so lead to a weak one, if a mistyped code is also shared.
+  expect repair is not none or (has_typos and sharing > 1)
 
   // Nobody is asked twice, and nobody is left unsure without being asked.
-  expect Set.of(asked).size == asked.size and unsure_rows(repair).all(row => asked.has(row))
+  expect Set.of(asked).size == asked.size
+  if repair is some(last) { expect unsure_rows(last).all(row => asked.has(row)) }
 
   for at, pin in pins {
     before = repair_column(list.rows(), 2, Options { ..usual, pins: pins[..at] }, fits_town)
