@@ -22,6 +22,7 @@ pub fn fenced_sources(
   require options.confirmed.all(row => 0 <= row < row_count)
   claim if succeeds { puzzle.allows(result) and puzzle.is_best_fenced(result) }
   claim if fails pin { puzzle.is_impossible_pin(pin.row) }
+  claim best_sources.calls.size <= 12
 
   // This is the part that the proofs of the margin and of clear slips use.
   claim if succeeds { puzzle.is_best_within(result, result) }

@@ -22,7 +22,7 @@ import ./rules {
   tells_unsure,
 }
 import ./scoring
-import ./search { marked }
+import ./search { best_sources, marked }
 import ./slips { find_slips, gains_margins }
 import ./unsure { find_unsure }
 
@@ -304,6 +304,10 @@ pub fn align(row_count: Size, options: Options, score: pure fn(Size, Size) -> In
     == (is_well_formed and not puzzle.has_negative())
   claim if options.pins.is_empty() { succeeds == (is_well_formed and not puzzle.has_negative()) }
   claim never fails :empty_block, not fails :short_row(_)
+
+  // One search takes time in proportion to the rows, so a call does too, whatever the damage.
+  claim best_sources.calls.size <= 12
+
   claim if fails :no_such_row(row) { is_stray_confirmed(row, options.confirmed, row_count) }
   claim if fails :negative_score(row, source) {
     is_well_formed and puzzle.is_first_negative(source, row)
