@@ -35,6 +35,7 @@ for now just such a choice fails, and names the stretch that it needs.
     as it is.
 18. README.md's lookups only pin a row to the code that was looked up for it, and only if just one
     of its choices has that code.
+19. No pattern of damage makes a call's time grow faster than the number of rows.
 
 ## Other rules
 - The caller names the suspect column. To try several, call once for each.
@@ -51,6 +52,9 @@ for now just such a choice fails, and names the stretch that it needs.
 - A slip of several stretches may run on past where it would stop with a margin of 1, even if it
   gains its margins as a whole. A doubtful first or last stretch can join another slip beyond it,
   over the right rows between them. Those are then misfits, if their new values score 0.
+- Where damage repeats, a slip that runs on can make the next one do so, all along the table. If
+  that's still going after ten searches, all the slips that it could reach are free to run on at
+  once. The others start and stop where they would have.
 - If the hole could equally be in any of several rows, as among repeated values, the repair that
   changes the fewest rows is proposed.
 - A change of offset either leaves rows empty or sets values aside, and never both. So a value that's

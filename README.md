@@ -269,13 +269,16 @@ highest. The margin plays no part in either.
 **A long run of misfits may mean that `max_offset` is too small,** and that the repair is only half
 done. Raise it and call again.
 
-Time and memory grow with rows × `max_offset`. A search scores up to 2 × `max_offset` + 1 values for
-each row, and keeps 3 bytes for each. A call checks those scores once and then searches twice, or a
-few more times if the table is noisy. Finding the misfits scores each row once more. A million rows
-with a `max_offset` of 10 and a cheap score took about 0.5 s and 150 MB. A `leeway` scores each
-value twice more, and keeps about 40 bytes for it. With one, a million rows took about 1.5 s and 1
-GB, even with a pin on every row. The time for `accepting` grows only with the table and your list.
-Accepting 50,000 of the 100,000 stretches in a million rows took about 0.07 s.
+Time and memory grow with rows × `max_offset`, whatever the damage. A search scores up to 2 ×
+`max_offset` + 1 values for each row, and keeps 3 bytes for each. A call checks those scores once
+and then searches twice, or a few more times if the table is noisy. Damage that repeats can take up
+to 12 searches, which was about 0.25 s for 180,000 rows and a `max_offset` of 3.
+
+Finding the misfits scores each row once more. A million rows with a `max_offset` of 10 and a cheap
+score took about 0.5 s and 150 MB. A `leeway` scores each value twice more, and keeps about 40 bytes
+for it. With one, a million rows took about 1.5 s and 1 GB, even with a pin on every row. The time
+for `accepting` grows only with the table and your list. Accepting 50,000 of the 100,000 stretches
+in a million rows took about 0.07 s.
 
 ## What's proved
 These are proved for tables of any length, and for a score that could give any answers
@@ -318,6 +321,7 @@ These are proved for tables of any length, and for a score that could give any a
   outside the confirmed rows.
 - Every call ends, and none panics unless your score does. `align` only asks your score about rows
   that exist.
+- A call searches the table at most 12 times.
 
 **Where the proofs stop**
 - They're for `align`, and for tables of Text and of Int. Other types of cell run the same code. The
@@ -327,8 +331,7 @@ These are proved for tables of any length, and for a score that could give any a
 - The rules on gaps, pins, the margin, `misfits` and `unsure` are about the whole repair. If you
   accept only some stretches, a pin may not be kept, and a value that the whole repair would have
   placed may end up in `extra`.
-- They say that a call ends, but not how soon. Damage that repeats all down a long table can take
-  minutes (bug 1 in REVIEWS.md).
+- They count a call's searches, and not its time. That the time grows with the rows is only tested.
 - They take it that your score returns an answer for any value in any row of the table.
 - They leave out running out of memory. That includes the one panic that they allow, which is an
   overflow in counting a grid of 2^63 or more cells (`trail_count`).
@@ -360,4 +363,5 @@ build as run-time checks, and the rule on panics says that only that overflow ca
 The tests also compare the search with every possible repair of up to six rows, and with a plain
 search of 80 rows that have repeated values and confirmed rows. They do the same for pins and unsure
 rows, on shorter tables. They compare every choice of stretches with a plain model, in tables of up
-to 39 rows. The time, memory and number of searches under "Calls" were measured by hand.
+to 39 rows. They also compare the search with the plain one on a dozen pages of damage that repeats.
+The times and memory under "Calls" were measured by hand.

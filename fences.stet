@@ -8,8 +8,11 @@ import ./pins { ImpossiblePin }
 import ./proofs/fences { fences_keep_best, fences_keep_pins }
 import ./ranking { is_beside_slip, puzzle_of }
 import ./scoring { Options }
-import ./search { best_sources }
+import ./search { best_sources, marked }
 import ./slips { find_slips, gains_margins }
+
+// This counts the draft. A table whose damage doesn't repeat seldom needs more than five.
+const max_searches = 12
 
 // Returns, for each row, the row whose value it should get, or none if it should be left empty.
 pub fn fenced_sources(
@@ -22,7 +25,7 @@ pub fn fenced_sources(
   require options.confirmed.all(row => 0 <= row < row_count)
   claim if succeeds { puzzle.allows(result) and puzzle.is_best_fenced(result) }
   claim if fails pin { puzzle.is_impossible_pin(pin.row) }
-  claim best_sources.calls.size <= 12
+  claim best_sources.calls.size <= max_searches
 
   // This is the part that the proofs of the margin and of clear slips use.
   claim if succeeds { puzzle.is_best_within(result, result) }
@@ -31,13 +34,16 @@ pub fn fenced_sources(
 
   // The draft is a pass of this loop, since with a second call of best_sources the prover can't
   // show that the search never panics.
-  var is_draft = true, fences = List<Int>()
+  var searches = 0, fences = List<Int>()
   loop {
-    invariant if is_draft { fences.is_empty() } else { puzzle.is_best_draft(draft) }
+    invariant searches == best_sources.calls.size and searches < max_searches
+    invariant searches == 0 or puzzle.is_best_draft(draft)
+    invariant fences.is_empty() or 0 < searches < max_searches - 1
     invariant draft.size <= Size.max_items()
     invariant every row in fences { 0 <= row < row_count and is_beside_slip(draft, row) }
-    decreases (Int(is_draft), fences.size)
+    decreases max_searches - searches
 
+    is_draft = searches == 0
     terms = Options {
       ..options,
       margin: if is_draft { 1 } else { options.margin },
@@ -47,10 +53,10 @@ pub fn fenced_sources(
 
     proof fences_keep_pins(puzzle, puzzle_of(row_count, terms, score), draft, fences)
     sources = best_sources(row_count, terms, score)
+    searches += 1
     if is_draft {
       spec draft = sources
       fences = fences_of(sources, options, score)
-      is_draft = false
       continue
     }
 
@@ -62,8 +68,46 @@ pub fn fenced_sources(
       return sources
     }
 
-    fences = needed
+    // Where damage repeats, each fence that falls can topple the next, all along the table. So in
+    // the end, all that could fall are taken down at once, and the next search needs all the rest.
+    // That's only tested, so to make the limit certain, a search after it would have no fences.
+    fences = match max_searches - searches {
+      1 => []
+      2 => lasting_fences(fences, options.confirmed, sources)
+      else => needed
+    }
   }
+}
+
+// Returns the fences that will still be needed, however many of the others fall. The rows between
+// two fences are repaired the same way for as long as both stand. So a fence lasts if the row
+// beside it is moved, and the next fence on that side lasts too, or is held up by those same rows.
+fn lasting_fences(fences: [Int], confirmed: [Int], sources: [Size?]) -> List<Int> {
+  require fences.all(row => 0 <= row < sources.size)
+  require confirmed.all(row => 0 <= row < sources.size)
+  claim every row in result { fences.has(row) }
+
+  is_fence = marked(sources.size, fences)
+  is_confirmed = marked(sources.size, confirmed)
+  var is_lasting = List.filled(sources.size, false)
+
+  // This walks down the table, and then up it.
+  for step in [1, -1] {
+    // Whether the fence behind us will stand if the one ahead does. A confirmed row always stands.
+    var is_firm = true
+    for walked in 0..sources.size {
+      row = if step == 1 { walked } else { sources.size - 1 - walked }
+      if is_confirmed[row] {
+        is_firm = true
+      } else if is_fence[row] {
+        is_held = is_firm and is_moved(sources, row - step)
+        if is_held { is_lasting[row] = true }
+        is_firm = is_held or is_moved(sources, row + step)
+      }
+    }
+  }
+
+  fences.filter(row => is_lasting[row])
 }
 
 // A slip that doesn't gain its margins gets no fences, since it may be a piece of one that does.

@@ -63,6 +63,38 @@ fn damaged_puzzle(size: Size, seed: u64) -> Puzzle {
   Puzzle { scores, options }
 }
 
+// Pages that are all damaged in the same way, so that each fence that falls topples the next. They
+// may be upside down, and have other slips and confirmed rows before, after and among them.
+fn repeating_puzzle(seed: u64) -> Puzzle {
+  var rng = random.new(seed)
+  is_wide = rng.below(2) == 0
+  page = if is_wide { "acdefefgh" } else { "aXbXceffg" }
+  others: List<Text> = ["", "", "ab", "acdeXfg", "aXbcdXefghl", "acdeghijXXk", page]
+  var pages = List.filled(11 + rng.below(3), "{page}")
+  for at in [pages.size, rng.below(2), 0] { pages.insert(at, others[rng.below(others.size)]) }
+
+  // This is the row that each value fits.
+  var column = List<Int>()
+  for letters in pages {
+    top = column.size
+    for letter in letters.bytes {
+      column.push(if letter == 'X' { -1 } else { top + letter - 'a' })
+    }
+  }
+
+  size = column.size
+  if rng.below(2) == 0 { column = column.reversed().map(row => size - 1 - row) }
+  scores = List.filled_by(size, row => column.map(value => if value == row { 10 } else { 0 }))
+  options = Options {
+    max_offset: if is_wide { 3 } else { 2 },
+    change_cost: 5,
+    margin: if is_wide { 20 } else { 10 },
+    confirmed: List<Int>.filled_by(rng.below(2), _ => rng.below(size)),
+  }
+
+  Puzzle { scores, options }
+}
+
 // Every way to place some of the values in some of the rows, keeping their order.
 fn all_placements(size: Size) -> List<List<Pair>> {
   var placements: List<List<Pair>> = [[]]
@@ -310,6 +342,8 @@ test "most of those columns are worth repairing, so that isn't an empty test" {
 test "no repair of a long table whose scores are all noise is better" (seed: u64) {
   expect_right_answer(random_puzzle(40, seed))
 }
+
+test "nor of one whose damage repeats" (seed: u64) { expect_best_repair(repeating_puzzle(seed)) }
 
 test "a few scores below 0 are refused just if they matter, wherever they are" (seed: u64) {
   var rng = random.new(seed)
