@@ -123,3 +123,22 @@ test "a table's preview keeps the pins" {
 
 expect "{Problem.impossible_pin(3)}" == "row 3 can't be repaired as it's pinned"
 expect "{Problem.weak_pin(3)}" == "the slip that row 3's pin needs doesn't gain the margin"
+
+test "pinning any row as it's proposed gives the same repair" {
+  wanted = "abcdefghijklmnopqr"
+  column = "aXbcegXXhijklXmopq"
+  options = Options { ..usual, max_offset: 3, margin: 20 }
+  proposal = align_letters(wanted, column, options)
+  expect repaired(column, proposal) == "abcegXXhijklXmopq_"
+  expect proposal.slips.map(slip => slip.gain) == [85]
+
+  row = each(0..18)
+  found =
+    align_letters(wanted, column, Options { ..options, pins: [pin(row, proposal.sources[row])] })
+  expect found.sources == proposal.sources and found.slips == proposal.slips
+}
+
+test "a hole in the last town gains nothing, so pinning it is still refused" {
+  options = Options { ..usual, pins: [pin(11, none)] }
+  expect align_letters("aaaaabbbbbccccc", "aaaaabbbbbcccc.", options) fails :weak_pin(11)
+}
