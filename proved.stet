@@ -3,7 +3,9 @@
 
 import ./proofs/accepting { all_stretches_are_everything }
 import ./ranking { puzzle_of }
-import ./rules { cell_score, has_plain_gaps, is_repair_of, names_every_stretch, names_stretches }
+import ./rules {
+  cell_score, has_plain_gaps, is_repair_of, keeps_pins, names_every_stretch, names_stretches,
+}
 import ./search { trail_count }
 import ./slipped { Accepted, Alignment, Block, Options, Repair, align, repair_block, repair_column }
 
@@ -14,6 +16,17 @@ pub fn align_by_any_score(options: Options, scores: [List<Int>]) -> Alignment {
   claim terminates
 
   align(scores.size, options, (source, row) => scores[row][source])
+}
+
+// Returns the proposal that's made without the pins, if the call with them is refused. Pins that
+// agree with that proposal never are.
+pub fn proposal_despite_refusal(options: Options, scores: [List<Int>]) -> Alignment? {
+  require scores.all(row => row.size == scores.size)
+  claim if succeeds and result is some(proposal) { not keeps_pins(proposal.sources, options.pins) }
+
+  proposal = align_by_any_score(Options { ..options, pins: [] }, scores)
+  _ = align_by_any_score(options, scores) catch _ { return proposal }
+  none
 }
 
 pub fn repair_column_by_any_score(

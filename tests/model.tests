@@ -438,6 +438,10 @@ fn Puzzle.weak_row(self, pairs: [Pair]) -> Int? {
   rows.min() else panic("a weak slip was chosen, and has no pin")
 }
 
+fn Puzzle.allows_unpinned_proposal(self) -> Bool {
+  @allows(pairs_of(@with_pins([]).aligned().sources))
+}
+
 // Returns the repair, or none if the call rightly fails.
 fn Puzzle.expect_pins_kept(self) -> Alignment? {
   is_small = @scores.size <= small_size
@@ -451,6 +455,7 @@ fn Puzzle.expect_pins_kept(self) -> Alignment? {
     :weak_pin(row) = problem else panic("{problem}")
     expect @options.pins.any(pin => pin.row == row and pin.source != row)
     expect not is_small or @choosable().any(pairs => @weak_row(pairs) == row)
+    expect not @allows_unpinned_proposal()
     return none
   }
 
@@ -511,6 +516,33 @@ test "pinning every row as it's proposed gives the same repair" (seed: u64) {
   found = puzzle.aligned()
   pins = List.filled_by(80, row => Pin { row, source: found.sources[row] })
   expect puzzle.with_pins(pins).aligned() == found
+}
+
+// Short stretches, which a pin can split or join, are what make this hard.
+fn jittery_puzzle(seed: u64) -> Puzzle {
+  var rng = random.new(seed)
+  var column = List<Int>(), offset = 0
+  for row in 0..200 {
+    if rng.below(4) == 0 { offset = rng.below(6) - 2 }
+    column.push(if offset == 3 { -1 } else { row + offset })
+  }
+
+  scores = List.filled_by(200, row => column.map(value => if value == row { 10 } else { 0 }))
+  options = Options { max_offset: 3, change_cost: 1 + rng.below(9), margin: 5 + rng.below(30) }
+  Puzzle { scores, options }
+}
+
+test "pinning any few rows as they're proposed is never refused" (seed: u64) {
+  var rng = random.new(seed +% 1)
+  puzzle = jittery_puzzle(seed)
+  proposal = puzzle.aligned()
+  for _ in 0..10 {
+    rows = List<Int>.filled_by(1 + rng.below(30), _ => rng.below(200))
+    pinned = puzzle.with_pins(rows.map(row => Pin { row, source: proposal.sources[row] }))
+    found = pinned.aligned()
+    expect pinned.allows(pairs_of(found.sources))
+    expect found.slips.all(slip => slip.gain >= puzzle.options.margin * slip.stretches.size)
+  }
 }
 
 fn Puzzle.highest_gain(self) -> Int? { @best_rank(0).map(rank => rank.0) }
