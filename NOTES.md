@@ -36,6 +36,7 @@ for now just such a choice fails, and names the stretch that it needs.
 18. README.md's lookups only pin a row to the code that was looked up for it, and only if just one
     of its choices has that code.
 19. No pattern of damage makes a call's time grow faster than the number of rows.
+20. Pins that agree with the proposal made without pins are never refused.
 
 ## Other rules
 - The caller names the suspect column. To try several, call once for each.
@@ -68,8 +69,12 @@ for now just such a choice fails, and names the stretch that it needs.
 - A row that's left empty scores 0.
 - A pin on a row below 0 is above all the others, so it's the one that `impossible_pin` names.
 - A confirmed row may be pinned to its own value, and is then still just a confirmed row.
-- The margin picks the proposal before `weak_pin` is judged. So a call can fail with it though
-  another repair, which ranks lower, keeps the pins and gains its margins.
+- The repair is chosen with my pins first. Only if that has a slip that doesn't gain its margins do
+  I get the proposal without pins, whose slips start and stop as if I'd given none. So pins that
+  agree with a proposal can still change it elsewhere.
+- If that proposal breaks any of my pins, the call fails with `weak_pin`. It does so even if some
+  other repair, which may rank higher, keeps the pins and gains its margins. The pin that's named
+  may be one that agrees with the proposal.
 - The proposal needn't be a contender. A row on which all the contenders agree is still unsure if
   the proposal differs, as where the margin holds a slip back.
 - Missing rows between two stretches adjoin both, so accepting either one empties them all. A value

@@ -202,6 +202,8 @@ Gina Hamburg 20095
   below the hole, less the cost. So with a fit of 10, a `change_cost` of 15 and a `margin` of 30, a
   hole in any of the last five towns is a `weak_pin`. A hole in the last town gains no fit at all,
   so only a better score will do.
+- **Pins that all agree with the proposal made without pins are never refused.** Once one pin
+  disagrees with it, any pin can be a `weak_pin`, even one that's just as the last call proposed.
 
 ## Calls
 Rows and columns count from 0, and a range includes its `start` but not its `end`. Cells can be of
@@ -222,7 +224,7 @@ A call fails with the first `Problem` that applies:
 | `no_such_row(row)` | This row is confirmed, but doesn't exist. |
 | `negative_score(row, source)` | A value scores below 0 in a row where it may go. `row` is the topmost such row, and `source` is the present row of the topmost such value for it. |
 | `impossible_pin(row)` | No repair is allowed. This is the topmost pinned row whose pins can't be kept along with those above it. A pin that names a row that doesn't exist can't be kept. |
-| `weak_pin(row)` | The repair that's chosen has a slip that doesn't gain its margins. This is the topmost pinned row in the topmost such slip. |
+| `weak_pin(row)` | The repair that's chosen with your pins has a slip that doesn't gain its margins, and the proposal without pins breaks one of them. This is the topmost pinned row in the topmost such slip. |
 
 If your file drops trailing blanks, deleting a cell of the last column leaves the last row short.
 **Pad that row with your blank** before you call, since the package won't invent a value.
@@ -241,7 +243,7 @@ Pins don't change which scores matter.
 | `change_cost` | The charge for each change of offset, whatever its size, including the change back to 0. |
 | `margin` | What a slip's repair must gain for each of its stretches, after those charges. It's at least 1. |
 | `confirmed` | Rows that keep their values, such as a header. No value crosses one. This is optional. |
-| `pins` | What you looked up, in any order, and they may repeat. `Pin { row, source }` says that `row` gets the value that's now in `source`, which may be its own, or is missing if that's none. The repair is chosen from those that keep every pin. A pinned row is scored like any other, so it can be a misfit. This is optional. |
+| `pins` | What you looked up, in any order, and they may repeat. `Pin { row, source }` says that `row` gets the value that's now in `source`, which may be its own, or is missing if that's none. The repair is chosen from those that keep every pin. They don't waive the margin. A pinned row is scored like any other, so it can be a misfit. This is optional. |
 | `leeway` | How much less than the highest gain a repair may have, and still make a row unsure. It's 0 or more, and never changes the repair. This is optional. |
 
 If a fit scores 10, a `change_cost` of 15 and a `margin` of 30 need five mended rows for a slip that
@@ -272,7 +274,8 @@ done. Raise it and call again.
 Time and memory grow with rows × `max_offset`, whatever the damage. A search scores up to 2 ×
 `max_offset` + 1 values for each row, and keeps 3 bytes for each. A call checks those scores once
 and then searches twice, or a few more times if the table is noisy. Damage that repeats can take up
-to 12 searches, which was about 0.25 s for 180,000 rows and a `max_offset` of 3.
+to 12 searches, which was about 0.25 s for 180,000 rows and a `max_offset` of 3. Before it calls a
+pin weak, a call does its searches again without the pins.
 
 Finding the misfits scores each row once more. A million rows with a `max_offset` of 10 and a cheap
 score took about 0.5 s and 150 MB. A `leeway` scores each value twice more, and keeps about 40 bytes
@@ -292,6 +295,8 @@ These are proved for tables of any length, and for a score that could give any a
 - The repair is the best that's allowed: it has the highest gain, less one margin for each stretch.
   A tie goes to more stretches, and then to fewer changed rows. The exception is that a slip may
   start or stop where one would with a margin of 1, even if moving the row beside it ranks higher.
+  If a pin is weak in that repair, you may get the one that's best in this way without your pins,
+  provided that it keeps them all.
 - A clear slip is never passed over: a slip is proposed that overlaps or touches it, though it may
   not mend all of it. A clear slip is a run of rows, none confirmed or pinned, that would gain the
   margin after its charges if it were shifted by one offset within `max_offset`.
@@ -314,18 +319,20 @@ These are proved for tables of any length, and for a score that could give any a
   applies, and names the rows that it says there. It's only `negative_score` if none of the first
   three applies, and only about a pin if none of the first four does.
 - A pin is only called impossible if no repair is allowed.
-- A pin is only called weak if its slip doesn't gain its margins in the best repair. Another repair
-  may keep your pins and gain its margins. Because of the exception above, that one may even rank
-  higher, so pinning a row just as it was proposed can fail (bug 2 in REVIEWS.md).
+- If the proposal that `align` makes without pins keeps all your pins, the call with them succeeds.
+- A pin is only called weak if its slip doesn't gain its margins in the best repair. Some other
+  repair may still keep your pins and gain its margins. Because of the exception above, that one may
+  even rank higher.
 - If a call succeeds, then no repair that it could have chosen has a value that scores below 0,
   outside the confirmed rows.
 - Every call ends, and none panics unless your score does. `align` only asks your score about rows
   that exist.
-- A call searches the table at most 12 times.
+- A call searches the table at most 24 times.
 
 **Where the proofs stop**
 - They're for `align`, and for tables of Text and of Int. Other types of cell run the same code. The
-  rule on accepting every stretch or none is stated just for Text.
+  rule on accepting every stretch or none is stated just for Text. The rule on pins that agree with
+  the proposal and the count of searches are stated just for `align`, which the other calls use.
 - Those on `accepting` are for a result as a call gave it. If you edit its fields first, it may
   panic.
 - The rules on gaps, pins, the margin, `misfits` and `unsure` are about the whole repair. If you
@@ -354,7 +361,8 @@ build as run-time checks, and the rule on panics says that only that overflow ca
 - A slip can be repaired without the others, and `accepting` never refuses whole slips.
 - `needs_stretch` names the topmost stretch that needs a neighbor, and that neighbor.
 - A slip that has one stretch with a margin of 1, and gains your margin, is proposed over just the
-  same rows. So it doesn't run on to join the next, as a slip of several stretches may.
+  same rows. So it doesn't run on to join the next, as a slip of several stretches may. That's
+  tested without pins.
 - Your score is only asked about a value where it may go.
 - The first three `Problem`s come in the order that's listed, and each `Problem` is worded rightly.
 - A `leeway` doesn't change the repair.

@@ -52,6 +52,7 @@ pub fn fenced_sources(
     }
 
     proof fences_keep_pins(puzzle, puzzle_of(row_count, terms, score), draft, fences)
+    prove terms.confirmed.all(row => 0 <= row < row_count)
     sources = best_sources(row_count, terms, score)
     searches += 1
     if is_draft {
@@ -85,6 +86,7 @@ pub fn fenced_sources(
 fn lasting_fences(fences: [Int], confirmed: [Int], sources: [Size?]) -> List<Int> {
   require fences.all(row => 0 <= row < sources.size)
   require confirmed.all(row => 0 <= row < sources.size)
+  claim never panics
   claim every row in result { fences.has(row) }
 
   is_fence = marked(sources.size, fences)

@@ -1,6 +1,6 @@
 // Gathers what the caller's pins ask of each row.
 
-import ./rules { pins_admit }
+import ./rules { keeps_pins, pins_admit }
 import ./scoring { Pin }
 
 // A row's pins clash if they don't all say the same.
@@ -55,4 +55,11 @@ pub spec fn stands_for(demands: Map<Int, Demand>, pins: [Pin]) -> Bool {
 // Returns the topmost pinned row that passes the test.
 pub fn topmost_pin(pins: [Pin], is_wanted: pure fn(Int) -> Bool) -> Int? {
   pins.map(pin => pin.row).filter(row => is_wanted(row)).min()
+}
+
+pub fn agrees_with(sources: [Size?], pins: [Pin]) -> Bool {
+  claim never panics
+  claim result == keeps_pins(sources, pins)
+
+  pins.all(pin => 0 <= pin.row < sources.size and sources[pin.row] == pin.source)
 }

@@ -243,6 +243,18 @@ pub spec fn Puzzle.is_weak_pin(self, row: Int) -> Bool {
   }
 }
 
+pub spec fn Puzzle.without_pins(self) -> Puzzle {
+  Puzzle { ..self, options: Options { ..@options, pins: [] } }
+}
+
+// It's the best repair with the pins, or else a pin is weak in that, and it's the best without.
+pub spec fn Puzzle.is_chosen(self, sources: [Size?]) -> Bool {
+  opaque
+
+  @is_best_fenced(sources)
+    or (@without_pins().is_best_fenced(sources) and any row: Int { @is_weak_pin(row) })
+}
+
 pub spec fn row_gain_of(puzzle: Puzzle, sources: [Size?], row: Int) -> Int {
   puzzle.value_worth(source_at(sources, row), row).score - puzzle.fit(row, row)
 }

@@ -90,6 +90,7 @@ pub fn best_sources(
     prove stands_for(demands, puzzle.options.pins)
     prove is_sound(puzzle)
     prove Band { puzzle, demands, start: sources.size, end }.is_open()
+    prove sources.is_empty() or sources[sources.size - 1] == sources.size - 1
     extend_to(edit sources, end, row_count, options, demands, score)
     prove puzzle.keeps_pins_above(sources, end) and puzzle.can_keep_above(end)
     proof confirmed_row_is_pinned(puzzle, demands, end)

@@ -5,13 +5,14 @@ pub module
 
 import ./choice { accepted_sources }
 import ./fences { fenced_sources }
-import ./pins { topmost_pin }
+import ./pins { agrees_with, topmost_pin }
 import ./preview { extra_cells, realigned, restored }
 import ./proofs/clear_slip { best_finds_clear_slips }
 import ./proofs/margin { best_clears_margin, weak_slips_have_pins }
 import ./proofs/negative { repairs_have_no_negative }
 import ./proofs/refusals { pin_refusals_are_true }
 import ./proofs/restoring { filled_is_saved, is_same_row, row_is_restored }
+import ./proofs/unpinned { unpinned_repair_serves }
 import ./ranking { gain_of, puzzle_of, row_gain_of }
 import ./rules {
   describes, is_first_stray_start, is_orderly_choice, is_repair_of, names_stretches, shows_choice,
@@ -199,7 +200,7 @@ pub fn repair_column<Cell: Copy>(
   }
 
   claim if succeeds {
-    puzzle.is_best_fenced(result.sources) and puzzle.finds_clear_slips(result.slips)
+    puzzle.is_chosen(result.sources) and puzzle.finds_clear_slips(result.slips)
   }
 
   claim if succeeds {
@@ -256,7 +257,7 @@ pub fn repair_block<Cell: Copy>(
   }
 
   claim if succeeds {
-    puzzle.is_best_fenced(result.sources) and puzzle.finds_clear_slips(result.slips)
+    puzzle.is_chosen(result.sources) and puzzle.finds_clear_slips(result.slips)
   }
 
   claim if succeeds {
@@ -280,6 +281,10 @@ pub fn repair_block<Cell: Copy>(
     score(rows[source][block.start..block.end], rows[row])
   })
 
+  // These save the proofs that nothing panics a long search.
+  prove found.extra.all(row => row < rows.size and block.end <= rows[row].size)
+  prove found.sources.size == rows.size and rows.all(row => block.end <= row.size)
+  prove found.sources.all(source => (source else 0) < rows.size)
   Repair {
     extra: extra_cells(rows, block, found.extra),
     preview: realigned(rows, block, found.sources),
@@ -305,8 +310,18 @@ pub fn align(row_count: Size, options: Options, score: pure fn(Size, Size) -> In
   claim if options.pins.is_empty() { succeeds == (is_well_formed and not puzzle.has_negative()) }
   claim never fails :empty_block, not fails :short_row(_)
 
+  // A pin is only weak if the proposal without pins breaks one. proved.stet joins these two.
+  claim if fails :weak_pin(_) {
+    fenced_sources(row_count, without_pins(options), score) returns unpinned
+      and not keeps_pins(unpinned, options.pins)
+  }
+
+  claim if succeeds and options.pins.is_empty() {
+    fenced_sources(row_count, options, score) returns best and best == result.sources
+  }
+
   // One search takes time in proportion to the rows, so a call does too, whatever the damage.
-  claim best_sources.calls.size <= 12
+  claim best_sources.calls.size <= 24
 
   claim if fails :no_such_row(row) { is_stray_confirmed(row, options.confirmed, row_count) }
   claim if fails :negative_score(row, source) {
@@ -334,7 +349,7 @@ pub fn align(row_count: Size, options: Options, score: pure fn(Size, Size) -> In
   }
 
   claim if succeeds {
-    puzzle.is_best_fenced(result.sources) and puzzle.finds_clear_slips(result.slips)
+    puzzle.is_chosen(result.sources) and puzzle.finds_clear_slips(result.slips)
   }
 
   claim if succeeds {
@@ -351,41 +366,65 @@ pub fn align(row_count: Size, options: Options, score: pure fn(Size, Size) -> In
 
   refuse_negative_scores(row_count, options, score)
   proof repairs_have_no_negative(puzzle)
+
   proof pin_refusals_are_true(puzzle)
 
-  sources = fenced_sources(row_count, options, score) catch pin {
-    fail Problem.impossible_pin(pin.row)
-  }
+  // Pins change the draft, and so its fences. Those can shut out the repair that's proposed without
+  // pins, even if it keeps them all, so that one is tried before a pin is called weak. It's a pass
+  // of this loop, since with a second call or a helper the prover can't show that nothing panics.
+  var weak_row: Int? = none
+  loop {
+    invariant if weak_row is some(row) { puzzle.is_weak_pin(row) and not options.pins.is_empty() }
+    invariant best_sources.calls.size <= if weak_row is none { 0 } else { 12 }
+    decreases Int(weak_row is none)
 
-  missing = empty_rows(sources)
-  extra = unplaced_values(sources)
-  misfits = misfit_rows(sources, options, score)
-  found = find_slips(sources, options, score)
-  proof {
-    prove every slip in found {
-      range_list(slip.start, slip.end).sum(row => row_gain(sources, row, score))
-        == gain_of(puzzle, sources, slip.start, slip.end)
-    } by {
-      sum_same(
-        range_list(slip.start, slip.end),
-        row => row_gain(sources, row, score),
-        row => row_gain_of(puzzle, sources, row),
-      )
+    terms = if weak_row is none { options } else { without_pins(options) }
+    proof pin_refusals_are_true(puzzle_of(row_count, terms, score))
+    sources = fenced_sources(row_count, terms, score) catch pin {
+      fail Problem.impossible_pin(pin.row)
     }
 
-    best_clears_margin(puzzle, sources, found)
-    best_finds_clear_slips(puzzle, sources, found)
-  }
+    found = find_slips(sources, options, score)
+    proof {
+      prove every slip in found {
+        range_list(slip.start, slip.end).sum(row => row_gain(sources, row, score))
+          == gain_of(puzzle_of(row_count, terms, score), sources, slip.start, slip.end)
+      } by {
+        sum_same(
+          range_list(slip.start, slip.end),
+          row => row_gain(sources, row, score),
+          row => row_gain_of(puzzle_of(row_count, terms, score), sources, row),
+        )
+      }
 
-  refuse_weak_pins(found, options)
-  doubts = if options.leeway is some(leeway) {
-    find_unsure(sources, leeway, options, score)
-  } else {
-    none
-  }
+      best_clears_margin(puzzle_of(row_count, terms, score), sources, found)
+    }
 
-  Alignment { slips: found, sources, missing, extra, misfits, unsure: doubts }
+    if weak_row is some(row) {
+      if not agrees_with(sources, options.pins) { fail Problem.weak_pin(row) }
+      proof unpinned_repair_serves(puzzle, puzzle_of(row_count, terms, score), sources)
+    } else {
+      refuse_weak_pins(found, options) catch :weak_pin(row) {
+        weak_row = row
+        continue
+      }
+    }
+
+    proof best_finds_clear_slips(puzzle, sources, found)
+    missing = empty_rows(sources)
+    extra = unplaced_values(sources)
+    misfits = misfit_rows(sources, options, score)
+    doubts = if options.leeway is some(leeway) {
+      find_unsure(sources, leeway, options, score)
+    } else {
+      none
+    }
+
+    return Alignment { slips: found, sources, missing, extra, misfits, unsure: doubts }
+  }
 }
+
+fn without_pins(options: Options) -> Options { Options { ..options, pins: [] } }
 
 // An empty row scores 0, so with a score below that it would pay to move right values, just to
 // empty a row. Counting it as 0 would quietly find nothing with a score that's never positive.

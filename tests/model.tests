@@ -442,6 +442,12 @@ fn Puzzle.allows_unpinned_proposal(self) -> Bool {
   @allows(pairs_of(@with_pins([]).aligned().sources))
 }
 
+// Where a pin would be weak, the proposal without pins is given if it keeps them.
+fn Puzzle.may_fall_back_on(self, pairs: [Pair]) -> Bool {
+  @choosable().any(chosen => @weak_row(chosen) is not none)
+    and pairs == pairs_of(@with_pins([]).aligned().sources)
+}
+
 // Returns the repair, or none if the call rightly fails.
 fn Puzzle.expect_pins_kept(self) -> Alignment? {
   is_small = @scores.size <= small_size
@@ -461,7 +467,7 @@ fn Puzzle.expect_pins_kept(self) -> Alignment? {
 
   pairs = pairs_of(found.sources)
   expect @allows(pairs) and @weak_row(pairs) is none
-  expect not is_small or @choosable().has(pairs)
+  expect not is_small or @choosable().has(pairs) or @may_fall_back_on(pairs)
   if @options.margin == 1 { expect @rank(pairs) == @best_rank(@options.margin) }
   found
 }

@@ -142,3 +142,13 @@ test "a hole in the last town gains nothing, so pinning it is still refused" {
   options = Options { ..usual, pins: [pin(11, none)] }
   expect align_letters("aaaaabbbbbccccc", "aaaaabbbbbcccc.", options) fails :weak_pin(11)
 }
+
+test "once a pin disagrees with the proposal without pins, one that's as proposed can be weak" {
+  wanted = "tttuvwxyz" + "abcdefghijklmnopqr"
+  column = "ttuvwxy.z" + "aXbcegXXhijklXmopq"
+  options = Options { ..usual, max_offset: 3, margin: 20, pins: [pin(0, none)] }
+  expect align_letters(wanted, column, options).sources[10] == 11
+
+  both = Options { ..options, pins: [pin(0, none), pin(10, 11)] }
+  expect align_letters(wanted, column, both) fails :weak_pin(10)
+}
