@@ -1,12 +1,5 @@
 # Notes
 
-## Open question
-What should happen if I accept a stretch whose values are still in the rows of a stretch that I
-didn't accept? Say `acdeghij..` is repaired to `a_cde_ghij`, and I accept only the stretch at row 6.
-By the ticket's words I'd get `acdeg_ghij`, which has g twice and breaks rule 1. Applying the other
-stretch too would break rule 16, and emptying g's row would change a row that I didn't accept. So
-for now just such a choice fails, and names the stretch that it needs.
-
 ## Rules that must always hold
 1. My column's values stay in their order, and none is made up or used twice.
 2. No value vanishes. Each one is either placed in a row or listed as extra.
@@ -79,5 +72,7 @@ for now just such a choice fails, and names the stretch that it needs.
   the proposal differs, as where the margin holds a slip back.
 - Missing rows between two stretches adjoin both, so accepting either one empties them all. A value
   that was there, and that only the other stretch would have placed, is then extra.
+- If I accept a stretch whose values are still in the rows of one that I didn't, the choice fails
+  with `needs_stretch`. Nothing else is applied or emptied to make it work.
 - Pins and the margin judge the proposal, and not what I accept of it. If I leave out a stretch, its
   rows stay as they are even if they're pinned.

@@ -1,4 +1,6 @@
 # Reviews
+Each review describes the commit that it names. Bugs 1 to 3 have since been mended, and README.md
+answers items 3 and 7. The owner keeps the other behaviors as they are.
 
 ## 2027-01-09, of b5b4657
 Two bugs, neither of which loses data. Unless a case says otherwise, a letter scores 10 in a row
