@@ -99,7 +99,7 @@ prints the table and names any rows that are still unsure.
 ```stet
 import data/slipped { Options, Pin, Repair, repair_column }
 
-const usual = Options { max_offset: 5, change_cost: 5, margin: 10, leeway: 10 }
+const recommended = Options { max_offset: 5, change_cost: 5, margin: 10, leeway: 10 }
 
 // This stands for asking the customer.
 table look_up(name: Str) -> Str {
@@ -169,7 +169,7 @@ fn main() {
     ["Gina", "Hamburg", ""],
   ]
 
-  var options = usual
+  var options = recommended
   print_outcome(settle(rows, edit options, fit, name => look_up(name)))
 }
 ```

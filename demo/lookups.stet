@@ -1,6 +1,6 @@
 import slipped { Options, Pin, Repair, repair_column }
 
-const usual = Options { max_offset: 5, change_cost: 5, margin: 10, leeway: 10 }
+const recommended = Options { max_offset: 5, change_cost: 5, margin: 10, leeway: 10 }
 
 // This stands for asking the customer.
 table look_up(name: Str) -> Str {
@@ -70,6 +70,6 @@ fn main() {
     ["Gina", "Hamburg", ""],
   ]
 
-  var options = usual
+  var options = recommended
   print_outcome(settle(rows, edit options, fit, name => look_up(name)))
 }

@@ -26,7 +26,7 @@ fn outcome(column: Str, truth: Str = "10115 10117 10119 10178 10179") -> List<Te
   true_codes = truth.words().list() + ["50667", "20095"]
 
   // The leeway changes who is looked up first, and shouldn't change the answer.
-  var options = Options { ..usual, leeway: each(5, 10) }
+  var options = Options { ..recommended, leeway: each(5, 10) }
   repair = settle(rows, edit options, fit, name => {
     true_codes[names.find(name) else panic("{name} isn't in the list")]
   })
@@ -99,7 +99,7 @@ fn fits_town(code: Text, row: [Text]) -> Int {
 data Settled { repair: Repair<Text>?, pins: List<Pin>, asked: List<Int> }
 
 fn Customers.settled(self) -> Settled {
-  var options = usual, asked = List<Int>()
+  var options = recommended, asked = List<Int>()
   repair = settle(@rows(), edit options, fits_town, name => {
     row = name.to_int() else panic("{name} isn't in the list")
     asked.push(row)
@@ -183,7 +183,7 @@ test "a row is only pinned to the code that was looked up, if just one choice ha
   if repair is some(last) { expect unsure_rows(last).all(row => asked.has(row)) }
 
   for at, pin in pins {
-    before = repair_column(list.rows(), 2, Options { ..usual, pins: pins[..at] }, fits_town)
+    before = repair_column(list.rows(), 2, Options { ..recommended, pins: pins[..at] }, fits_town)
     entry = (before.unsure else []).first_where(entry => entry.row == pin.row)
       else panic("row {pin.row} wasn't unsure")
     code = list.true_codes[pin.row]
@@ -198,5 +198,5 @@ test "the rows between an insertion and a deletion in one town are unsure" {
   towns = "aaaaabbbbbccccc"
   column = "aaaaaXbbbbccccc"
   rows = List<List<Text>>.filled_by(15, row => ["{row}", towns[row..row + 1], column[row..row + 1]])
-  expect unsure_rows(repair_column(rows, 2, usual, fits_town)) == [5, 6, 7, 8, 9]
+  expect unsure_rows(repair_column(rows, 2, recommended, fits_town)) == [5, 6, 7, 8, 9]
 }

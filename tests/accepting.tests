@@ -1,8 +1,7 @@
 import slipped {
   Accepted, Block, ChoiceProblem, Extra, Options, Pin, Repair, repair_block, repair_column,
 }
-
-const usual = Options { max_offset: 2, change_cost: 5, margin: 10 }
+import ./letters { usual }
 
 // Each row has the letter that it should hold, and then the one that it does. A match scores 10.
 fn repair_letters(wanted: Str, column: Str, options: Options = usual) -> Repair<Char> {

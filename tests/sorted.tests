@@ -10,9 +10,9 @@ const town_size = 200
 // Row i should have the code i, and this belongs in no row.
 const blank = -1
 
-const usual = Options { max_offset: 3, change_cost: 5, margin: 10, leeway: 5 }
+const town_options = Options { max_offset: 3, change_cost: 5, margin: 10, leeway: 5 }
 
-fn align_codes(column: [Int], pins: List<Pin>, options: Options = usual) -> Alignment {
+fn align_codes(column: [Int], pins: List<Pin>, options: Options = town_options) -> Alignment {
   align(size, Options { ..options, pins }, (source, row) => {
     if column[source] != blank and column[source] / town_size == row / town_size { 10 } else { 0 }
   })
@@ -67,7 +67,7 @@ test "a pinned hole gains one fit for each town below it, less the cost" {
   towns_below = each(0..10)
   hole = size - (towns_below + 1) * town_size + each(0, 77, town_size - 2)
   pins: List<Pin> = [Pin { row: hole, source: none }]
-  strict = Options { ..usual, change_cost: 15, margin: 30 }
+  strict = Options { ..town_options, change_cost: 15, margin: 30 }
   if towns_below < 5 {
     expect align_codes(without([hole]), pins, strict) fails :weak_pin(hole)
   } else {
