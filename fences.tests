@@ -1,15 +1,5 @@
 import random
-
-// A column that slips every few rows. Each value fits the row that's named here, and no other.
-fn noisy_column(size: Size, edit rng: random.Rng) -> List<Int> {
-  var column = List<Int>(), offset = 0
-  for row in 0..size {
-    if rng.below(3) == 0 { offset = rng.below(6) - 2 }
-    column.push(if offset == 3 { -1 } else { row + offset })
-  }
-
-  column
-}
+import ./tests/noise { noisy_column }
 
 fn search_within(fences: [Int], column: [Int], options: Options) -> List<Size?> {
   terms = Options { ..options, confirmed: options.confirmed + fences }
@@ -22,7 +12,7 @@ fn is_needed(row: Int, sources: [Size?]) -> Bool {
 
 test "the fences that are said to last are all needed once the others are down" (seed: u64) {
   var rng = random.new(seed)
-  column = noisy_column(200, edit rng)
+  column = noisy_column(200, 3, edit rng)
   options = Options {
     max_offset: 2,
     change_cost: rng.below(9),

@@ -3,6 +3,8 @@
 
 import random
 import slipped { Alignment, Options, Pin, Slip, Unsure, align }
+import ../test/pages { column_of, narrow, wide }
+import ./noise { noisy_column }
 
 const small_size = 6
 
@@ -67,32 +69,21 @@ fn damaged_puzzle(size: Size, seed: u64) -> Puzzle {
 // may be upside down, and have other slips and confirmed rows before, after and among them.
 fn repeating_puzzle(seed: u64) -> Puzzle {
   var rng = random.new(seed)
-  is_wide = rng.below(2) == 0
-  page = if is_wide { "acdefefgh" } else { "aXbXceffg" }
-  others: List<Text> = ["", "", "ab", "acdeXfg", "aXbcdXefghl", "acdeghijXXk", page]
-  var pages = List.filled(11 + rng.below(3), "{page}")
+  pattern = if rng.below(2) == 0 { wide } else { narrow }
+  others: List<Text> = ["", "", "ab", "acdeXfg", "aXbcdXefghl", "acdeghijXXk", pattern.page]
+  var pages = List.filled(11 + rng.below(3), pattern.page)
   for at in [pages.size, rng.below(2), 0] { pages.insert(at, others[rng.below(others.size)]) }
 
-  // This is the row that each value fits.
-  var column = List<Int>()
-  for letters in pages {
-    top = column.size
-    for letter in letters.bytes {
-      column.push(if letter == 'X' { -1 } else { top + letter - 'a' })
-    }
-  }
-
+  var column = column_of(pages)
   size = column.size
   if rng.below(2) == 0 { column = column.reversed().map(row => size - 1 - row) }
-  scores = List.filled_by(size, row => column.map(value => if value == row { 10 } else { 0 }))
-  options = Options {
-    max_offset: if is_wide { 3 } else { 2 },
-    change_cost: 5,
-    margin: if is_wide { 20 } else { 10 },
-    confirmed: List<Int>.filled_by(rng.below(2), _ => rng.below(size)),
-  }
+  confirmed = List<Int>.filled_by(rng.below(2), _ => rng.below(size))
+  Puzzle { scores: scores_of(column), options: Options { ..pattern.options, confirmed } }
+}
 
-  Puzzle { scores, options }
+// Each value scores 10 in the row that the column names for it.
+fn scores_of(column: [Int]) -> List<List<Int>> {
+  List.filled_by(column.size, row => column.map(value => if value == row { 10 } else { 0 }))
 }
 
 // Every way to place some of the values in some of the rows, keeping their order.
@@ -527,13 +518,7 @@ test "pinning every row as it's proposed gives the same repair" (seed: u64) {
 // Short stretches, which a pin can split or join, are what make this hard.
 fn jittery_puzzle(seed: u64) -> Puzzle {
   var rng = random.new(seed)
-  var column = List<Int>(), offset = 0
-  for row in 0..200 {
-    if rng.below(4) == 0 { offset = rng.below(6) - 2 }
-    column.push(if offset == 3 { -1 } else { row + offset })
-  }
-
-  scores = List.filled_by(200, row => column.map(value => if value == row { 10 } else { 0 }))
+  scores = scores_of(noisy_column(200, 4, edit rng))
   options = Options { max_offset: 3, change_cost: 1 + rng.below(9), margin: 5 + rng.below(30) }
   Puzzle { scores, options }
 }

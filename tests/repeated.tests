@@ -1,7 +1,8 @@
 // Tables in which every page is damaged in the same way. The number of scores that a call asks for
 // stands for its time.
 
-import slipped { Alignment, Options, align }
+import slipped { align }
+import ../test/pages { Pattern, narrow, wide }
 
 port Scores {
   fit(is_right: Bool) pure -> Int
@@ -17,27 +18,20 @@ TenIfRight is Scores {
 
 with Scores = TenIfRight {}
 
-// A page should read abc and so on, and no two hold the same values. X fits no row.
-fn fits(page: Str, source: Size, row: Size) -> Bool {
-  letter = page[source % page.size]
-  letter != 'X' and source - source % page.size + Int(letter - 'a') == row
-}
-
-fn scores_asked(page: Str, size: Size, options: Options) -> Int {
+fn scores_asked(pattern: Pattern, size: Size) -> Int {
+  column = pattern.column(size)
   before = Scores.fit.calls.size
-  _ = align(size, options, (source, row) => Scores.fit(fits(page, source, row)))
+  _ = align(size, pattern.options, (source, row) => Scores.fit(column[source] == row))
   Scores.fit.calls.size - before
 }
 
-const wide = Options { max_offset: 3, change_cost: 5, margin: 20 }
-const narrow = Options { max_offset: 2, change_cost: 5, margin: 10 }
-
 test "twice as many damaged pages take about twice as long" {
-  (page, options) = each(("acdefefgh", wide), ("aXbXceffg", narrow))
-  expect 10 * scores_asked(page, 9 * 60, options) <= 21 * scores_asked(page, 9 * 30, options)
+  pattern = each(wide, narrow)
+  expect 10 * scores_asked(pattern, 9 * 60) <= 21 * scores_asked(pattern, 9 * 30)
 }
 
 test "with one more row, each page is a slip of its own" {
-  found = align(45_001, wide, (source, row) => if fits("acdefefgh", source, row) { 10 } else { 0 })
+  column = wide.column(45_001)
+  found = align(45_001, wide.options, (source, row) => if column[source] == row { 10 } else { 0 })
   expect found.slips.size == 5000 and found.slips.all(slip => slip.gain == 30)
 }
