@@ -1,4 +1,4 @@
-import ./tests/letters { align_letters, repaired, usual }
+import ./tests/letters { align_letters, pin, repaired, usual }
 
 // Any gain is enough, so that a short column can show a slip.
 const lenient = Options { ..usual, max_offset: 3, margin: 1 }
@@ -181,4 +181,46 @@ test "a slip whose last stretch is doubtful may run on over right rows, which ar
 
   expect repaired(wanted, column, lenient) == "__cdefghijk_mn"
   expect align_letters(wanted, column, lenient).misfits.is_empty()
+}
+
+test "confirming or pinning a row that's right by chance can cut a slip in two" {
+  wanted = "abcdeefghij"
+  column = "acdeefghij."
+  expect repaired(wanted, column, usual) == "a_cdeefghij"
+  expect align_letters(wanted, column, usual).slips.map(slip => slip.gain) == [75]
+
+  options = each(Options { ..usual, confirmed: [4] }, Options { ..usual, pins: [pin(4, 4)] })
+  found = align_letters(wanted, column, options)
+  expect repaired(wanted, column, options) == "a_cde_fghij"
+  expect found.slips.map(slip => slip.gain) == [10, 45]
+  expect found.missing == [1, 5] and found.extra == [3, 10]
+}
+
+test "a slip runs to the bottom over rows in which nothing scores, unless one is confirmed" {
+  wanted = "abcdef------"
+  column = "acdefXpqrstu"
+  options = Options { ..usual, leeway: 5 }
+  found = align_letters(wanted, column, options)
+  expect repaired(wanted, column, options) == "a_cdefXpqrst"
+  expect found.slips.map(slip => (slip.stretches.size, slip.gain)) == [(1, 35)]
+  expect found.extra == [11] and found.misfits == [6, 7, 8, 9, 10, 11]
+  expect (found.unsure else []).map(entry => entry.row) == found.misfits
+
+  confirmed = Options { ..options, confirmed: [6] }
+  stopped = align_letters(wanted, column, confirmed)
+  expect repaired(wanted, column, confirmed) == "a_cdefpqrstu"
+  expect stopped.slips.map(slip => slip.gain) == [30]
+  expect stopped.extra == [5] and stopped.misfits == [7, 8, 9, 10, 11]
+}
+
+test "a wrong value is only a misfit if it scores exactly 0" {
+  wanted = "abcdefghijklmnop"
+  column = "acdefhijkmnop..."
+  expect repaired(wanted, column, usual, mismatch: each(0, 1)) == "a_cdef_hijkmnop."
+
+  found = align_letters(wanted, column, usual)
+  expect found.slips.map(slip => slip.gain) == [70] and found.misfits == [11, 12, 13, 14, 15]
+
+  graded = align_letters(wanted, column, usual, mismatch: 1)
+  expect graded.slips.map(slip => slip.gain) == [60] and graded.misfits.is_empty()
 }

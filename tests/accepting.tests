@@ -3,10 +3,15 @@ import slipped {
 }
 import ./letters { usual }
 
-// Each row has the letter that it should hold, and then the one that it does. A match scores 10.
+// Each row has the letter that it should hold, and then the one that it does.
+fn letter_rows(wanted: Str, column: Str) -> List<List<Char>> {
+  List<List<Char>>.filled_by(wanted.size, row => [Char(wanted[row]), Char(column[row])])
+}
+
+fn fit(value: Char, row: [Char]) -> Int { 10 * Int(value == row[0]) }
+
 fn repair_letters(wanted: Str, column: Str, options: Options = usual) -> Repair<Char> {
-  rows = List<List<Char>>.filled_by(wanted.size, row => [Char(wanted[row]), Char(column[row])])
-  repair_column(rows, 1, options, (value, row) => 10 * Int(value == row[0]))
+  repair_column(letter_rows(wanted, column), 1, options, fit)
 }
 
 fn starts_of(repair: Repair<Char>) -> List<Size> {
@@ -112,6 +117,25 @@ test "a row at which no stretch starts comes before a stretch that's needed" {
 test "a pinned row stays as it is if its stretch isn't accepted" {
   options = Options { ..usual, pins: [Pin { row: 3, source: 2 }] }
   expect outcome(repair_letters("abcdefghijk", "acdeXfgYhij", options), [7]).0 == "acdeXfghij_"
+}
+
+test "where a pin gets the proposal without pins, that has unsure rows and can be accepted" {
+  pins: List<Pin> = [Pin { row: 1, source: 2 }]
+  options = Options { ..usual, max_offset: 3, margin: 20, leeway: 0, pins }
+  repair = repair_letters("abcdefghijklmnopqr", "aXbcegXXhijklXmopq", options)
+  expect repair.filled_with('_') == letter_rows("abcdefghijklmnopqr", "abcegXXhijklXmopq_")
+
+  unsure = repair.unsure else panic("there's a leeway")
+  expect unsure.map(entry => entry.row) == [3, 4, 5, 6, 12, 13] and unsure[1].choices == [4, 5]
+  expect outcome(repair, [1]) == ("abcegXXhijklXmopq_", [17], [('X', 1)])
+}
+
+test "accepting gives the table as it was at the call, without any later edit" {
+  var rows = letter_rows("abcdefghijk", "acdeXfgYhij")
+  repair = repair_column(rows, 1, usual, fit)
+  rows[0][1] = 'Z'
+  expect rows == letter_rows("abcdefghijk", "ZcdeXfgYhij")
+  expect outcome(repair, [7]).0 == "acdeXfghij_"
 }
 
 test "a cell that's none, or is the same as the blank, is a value like any other" {

@@ -1,7 +1,7 @@
 // Tables in which every page is damaged in the same way. The number of scores that a call asks for
 // stands for its time.
 
-import slipped { align }
+import slipped { Slip, Stretch, align }
 import ../test/pages { Pattern, narrow, wide }
 
 port Scores {
@@ -28,6 +28,14 @@ fn scores_asked(pattern: Pattern, size: Size) -> Int {
 test "twice as many damaged pages take about twice as long" {
   pattern = each(wide, narrow)
   expect 10 * scores_asked(pattern, 9 * 60) <= 21 * scores_asked(pattern, 9 * 30)
+}
+
+test "whole pages run on into one slip" {
+  column = wide.column(180)
+  found = align(180, wide.options, (source, row) => if column[source] == row { 10 } else { 0 })
+  stretch = Stretch { start: 4, end: 179, offset: 1 }
+  expect found.slips == [Slip { start: 4, end: 180, stretches: [stretch], gain: 605 }]
+  expect found.missing == [179] and found.extra == [4] and found.misfits.size == 98
 }
 
 test "with one more row, each page is a slip of its own" {
