@@ -4,11 +4,12 @@
 // together, over the right rows between them. So it first makes a draft at the lowest margin. A row
 // beside one of the draft's slips is a fence, which keeps its value as a confirmed row does.
 
+import ./marks { marked }
+import ./options { Options }
 import ./pins { ImpossiblePin }
 import ./proofs/fences { fences_keep_best, fences_keep_pins }
 import ./ranking { is_beside_slip, puzzle_of }
-import ./scoring { Options }
-import ./search { best_sources, marked }
+import ./search { best_sources }
 import ./slips { find_slips, gains_margins }
 
 // This counts the draft. A table whose damage doesn't repeat seldom needs more than five.

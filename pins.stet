@@ -1,7 +1,10 @@
-// Gathers what the caller's pins ask of each row.
+// The caller's pins, and what they ask of each row.
 
 import ./rules { keeps_pins, pins_admit }
-import ./scoring { Pin }
+
+// The row gets the value that's now in row `source`, which may be its own, or is missing if that's
+// none.
+pub data Pin { row: Int, source: Int? }
 
 // A row's pins clash if they don't all say the same.
 pub type Demand = value(Int) | no_value | clash

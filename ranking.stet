@@ -1,10 +1,10 @@
 // What it means for a repair to be the best one. Like rules.stet, this is only for claims.
 
+import ./options { Options }
 import ./rules {
   has_plain_gaps, is_first_weak_pin, keeps_confirmed, keeps_order, keeps_pin, keeps_pins,
   keeps_within, lists_slips, stretch_count,
 }
-import ./scoring { Options }
 import ./slips { Slip }
 
 // A table as the search sees it. The value from `source` scores scores[row][source] in `row`.
@@ -238,7 +238,7 @@ pub spec fn Puzzle.is_weak_pin(self, row: Int) -> Bool {
 
   any sources: List<Size?> {
     @allows(sources) and @is_best_fenced(sources) and any slips: List<Slip> {
-      @describes(slips, sources) and is_first_weak_pin(row, slips, @options)
+      @lists_slip_gains(slips, sources) and is_first_weak_pin(row, slips, @options)
     }
   }
 }
@@ -270,7 +270,7 @@ pub spec fn net_gain(puzzle: Puzzle, sources: [Size?], start: Int, end: Int) -> 
 }
 
 // These are the repair's slips, each with its true gain.
-pub spec fn Puzzle.describes(self, slips: [Slip], sources: [Size?]) -> Bool {
+pub spec fn Puzzle.lists_slip_gains(self, slips: [Slip], sources: [Size?]) -> Bool {
   lists_slips(slips, sources) and every slip in slips {
     slip.stretches.size == stretch_count(sources, slip.start, slip.end)
       and slip.gain == net_gain(self, sources, slip.start, slip.end)

@@ -372,7 +372,7 @@ pub spec fn is_faithful<Cell>(
 
 // The repair is one of this table, as far as accepting its stretches depends on that.
 pub spec fn is_repair_of<Cell>(repair: Repair<Cell>, rows: [List<Cell>]) -> Bool {
-  describes(repair.slips, repair.sources)
+  lists_orderly_slips(repair.slips, repair.sources)
     and repair.block.start <= repair.block.end
     and (every row in rows { repair.block.end <= row.size })
     and lists_extra(repair.extra.map(value => value.row), repair.sources)
@@ -380,7 +380,8 @@ pub spec fn is_repair_of<Cell>(repair: Repair<Cell>, rows: [List<Cell>]) -> Bool
     and shows_table(repair.preview, rows, repair.block, repair.sources)
 }
 
-pub spec fn describes(slips: [Slip], sources: [Size?]) -> Bool {
+// The values are in order, and these are just their slips.
+pub spec fn lists_orderly_slips(slips: [Slip], sources: [Size?]) -> Bool {
   keeps_order(sources, 0, sources.size) and lists_slips(slips, sources)
 }
 

@@ -10,6 +10,8 @@
 
 part proofs/search, proofs/path, proofs/best, proofs/pins, proofs/overflow
 
+import ./marks { marked }
+import ./options { Options }
 import ./pins { Demand, ImpossiblePin, demands_of, is_admitted, stands_for, topmost_pin }
 import ./proofs/walk {
   Walk, is_position, is_reachable, is_sound, leads_to, next_value, next_value_keeps_up,
@@ -18,7 +20,6 @@ import ./proofs/walk {
 }
 import ./ranking { Puzzle, Worth, puzzle_of, source_at }
 import ./rules { carries_on, has_plain_gaps, keeps_order, keeps_within, pins_admit }
-import ./scoring { Options }
 
 // A gap is a run of leave_empty or a run of set_aside, and never both. Together they would just
 // throw a value out of its row, which isn't a slip.
@@ -109,17 +110,6 @@ pub fn best_sources(
   }
 
   sources
-}
-
-pub fn marked(row_count: Size, rows: [Int]) -> List<Bool> {
-  require rows.all(row => 0 <= row < row_count)
-  claim never panics
-  claim result.size == row_count
-  claim every row, is_marked in result { is_marked == rows.has(row) }
-
-  var marks = List.filled(row_count, false)
-  for row in rows { marks[row] = true }
-  marks
 }
 
 // Adds the sources of the rows from sources.size up to end.

@@ -3,8 +3,10 @@
 
 pub module
 
-import ./choice { accepted_sources }
+import ./accepting { accepted_sources }
 import ./fences { fenced_sources }
+import ./marks { marked }
+import ./options
 import ./pins { agrees_with, topmost_pin }
 import ./preview { extra_cells, realigned, restored }
 import ./proofs/clear_slip { best_finds_clear_slips }
@@ -15,28 +17,27 @@ import ./proofs/restoring { filled_is_saved, is_same_row, row_is_restored }
 import ./proofs/unpinned { unpinned_repair_serves }
 import ./ranking { gain_of, puzzle_of, row_gain_of }
 import ./rules {
-  describes, is_first_stray_start, is_orderly_choice, is_repair_of, names_stretches, shows_choice,
-  shows_extra, shows_saved, starts_stretch, accounts_for_rows, block_score, cell_score,
-  clears_margin, fills_holes, has_pin, has_plain_gaps, is_faithful, is_first_short_row,
-  is_first_weak_pin, is_stray_confirmed, keeps_confirmed, keeps_order, keeps_pins, keeps_within,
-  lists_extra, lists_misfits, lists_missing, lists_slips, only_column, row_gain, slip_gain,
+  accounts_for_rows, block_score, cell_score, clears_margin, fills_holes, has_pin, has_plain_gaps,
+  is_faithful, is_first_short_row, is_first_stray_start, is_first_weak_pin, is_orderly_choice,
+  is_repair_of, is_stray_confirmed, keeps_confirmed, keeps_order, keeps_pins, keeps_within,
+  lists_extra, lists_misfits, lists_missing, lists_orderly_slips, lists_slips, names_stretches,
+  only_column, row_gain, shows_choice, shows_extra, shows_saved, slip_gain, starts_stretch,
   tells_unsure,
 }
-import ./scoring
-import ./search { best_sources, marked }
+import ./search { best_sources }
 import ./slips { find_slips, gains_margins }
 import ./unsure { find_unsure }
 
-pub type NonNegative = scoring.NonNegative
-pub type Positive = scoring.Positive
-pub type Options = scoring.Options
-pub type Pin = scoring.Pin
+pub type NonNegative = options.NonNegative
+pub type Positive = options.Positive
+pub type Options = options.Options
+pub type Pin = pins.Pin
 pub type Block = preview.Block
 pub type Extra<Cell> = preview.Extra<Cell>
 pub type Slip = slips.Slip
 pub type Stretch = slips.Stretch
 pub type Unsure = unsure.Unsure
-pub type ChoiceProblem = choice.ChoiceProblem
+pub type ChoiceProblem = accepting.ChoiceProblem
 
 pub type Problem =
   | no_such_row(Int)
@@ -112,7 +113,7 @@ pub fn Repair.filled_with<Cell: Copy>(self, blank: Cell) -> List<List<Cell>> {
 // may repeat. The missing rows that adjoin one get the blank, and all other rows stay as they were.
 pub fn Repair.accepting<Cell: Copy>(self, starts: [Int], blank: Cell) -> Accepted<Cell>
     fails ChoiceProblem {
-  claim if describes(@slips, @sources) {
+  claim if lists_orderly_slips(@slips, @sources) {
     succeeds == (names_stretches(starts, @slips) and is_orderly_choice(starts, @slips, @sources))
   }
 

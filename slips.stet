@@ -1,7 +1,7 @@
 // Describes a realignment as the slips that it undoes, and what each is worth.
 
+import ./options { Options }
 import ./rules { is_slip, lists_slips, lists_stretches, row_gain, slip_gain, stretch_count }
-import ./scoring { Options }
 
 // Rows start..end, whose values have all slipped by the same amount. The value for each row is now
 // at row + offset, so the offset is negative if they slipped up, and positive if they slipped down.

@@ -4,8 +4,10 @@
 // pass finds the most that can still be gained from each position, and another the most that can be
 // gained on the way there. Their sum is the gain of the best repair through that position.
 
-part proofs/layers, proofs/unsure, proofs/choices
+part proofs/layers, proofs/unsure, proofs/contenders
 
+import ./marks { marked }
+import ./options { NonNegative, Options }
 import ./pins { Demand, demands_of, is_admitted, stands_for }
 import ./proofs/walk {
   Walk, is_position, is_reachable, is_sound, leads_to, orderly_steps, step, step_extends,
@@ -13,8 +15,6 @@ import ./proofs/walk {
 }
 import ./ranking { Puzzle, puzzle_of, source_at }
 import ./rules { is_in_order, lists_choices, lists_unsure, pins_admit }
-import ./scoring { NonNegative, Options }
-import ./search { marked }
 
 pub data Unsure {
   row: Size,

@@ -3,8 +3,8 @@
 
 import ../ranking { source_at }
 import ../rules {
-  chosen_source, describes, goes_with, has_plain_gaps, names_every_stretch, is_applied,
-  is_orderly_choice, is_slip, keeps_order, lists_chosen,
+  chosen_source, goes_with, has_plain_gaps, is_applied, is_orderly_choice, is_slip, keeps_order,
+  lists_chosen, lists_orderly_slips, names_every_stretch,
 }
 import ../slips { Slip }
 import ./margin { is_whole_slip }
@@ -52,7 +52,7 @@ proof fn stretches_are_sorted(slip: Slip, sources: [Size?], end: Int) {
 }
 
 proof fn slip_is_whole(slips: [Slip], sources: [Size?], index: Int) {
-  require describes(slips, sources), 0 <= index < slips.size
+  require lists_orderly_slips(slips, sources), 0 <= index < slips.size
   claim is_whole_slip(sources, slips[index].start, slips[index].end)
 }
 
@@ -72,7 +72,7 @@ pub spec fn is_spanned(row: Int, starts: [Int], slip: Slip, count: Int) -> Bool 
 }
 
 proof fn applied_rows_are_spanned(starts: [Int], slips: [Slip], sources: [Size?], row: Int) {
-  require describes(slips, sources)
+  require lists_orderly_slips(slips, sources)
   claim is_applied(row, starts, slips, sources)
     == any slip in slips { is_spanned(row, starts, slip, slip.stretches.size) }
 
@@ -95,7 +95,9 @@ proof fn stretch_decides(
   at: Int,
   row: Int,
 ) {
-  require describes(slips, sources), 0 <= index < slips.size, 0 <= at < slips[index].stretches.size
+  require lists_orderly_slips(slips, sources),
+    0 <= index < slips.size,
+    0 <= at < slips[index].stretches.size
   require slips[index].stretches[at].start <= row < slips[index].stretches[at].end
   claim is_applied(row, starts, slips, sources) == starts.has(slips[index].stretches[at].start)
 
@@ -109,7 +111,7 @@ pub proof fn lack_breaks_order(
   index: Int,
   at: Int,
 ) {
-  require describes(slips, sources), 0 <= index < slips.size
+  require lists_orderly_slips(slips, sources), 0 <= index < slips.size
   require lacks_above(starts, slips[index], at) or lacks_below(starts, slips[index], at)
   claim not is_orderly_choice(starts, slips, sources)
 
@@ -130,7 +132,7 @@ proof fn stays_below(
   at: Int,
   row: Int,
 ) {
-  require describes(slips, sources), is_slip(slip, sources)
+  require lists_orderly_slips(slips, sources), is_slip(slip, sources)
   require is_whole_slip(sources, slip.start, slip.end), lacks_nothing(starts, slip)
   require 0 <= at < slip.stretches.size, starts.has(slip.stretches[at].start)
   require 0 <= row < slip.stretches[at].end, not is_spanned(row, starts, slip, slip.stretches.size)
@@ -154,7 +156,7 @@ proof fn stays_above(
   at: Int,
   row: Int,
 ) {
-  require describes(slips, sources), is_slip(slip, sources)
+  require lists_orderly_slips(slips, sources), is_slip(slip, sources)
   require is_whole_slip(sources, slip.start, slip.end), lacks_nothing(starts, slip)
   require 0 <= at < slip.stretches.size, starts.has(slip.stretches[at].start)
   require slip.stretches[at].start <= row < sources.size
@@ -173,7 +175,7 @@ proof fn stays_above(
 
 // An applied row's value doesn't cross a row that isn't applied.
 proof fn never_crosses(starts: [Int], slips: [Slip], sources: [Size?], moved: Int, kept: Int) {
-  require describes(slips, sources), every slip in slips { lacks_nothing(starts, slip) }
+  require lists_orderly_slips(slips, sources), every slip in slips { lacks_nothing(starts, slip) }
   require 0 <= moved < sources.size, 0 <= kept < sources.size
   require is_applied(moved, starts, slips, sources), not is_applied(kept, starts, slips, sources)
   claim if source_at(sources, moved) is some(value) {
@@ -200,7 +202,7 @@ proof fn never_crosses(starts: [Int], slips: [Slip], sources: [Size?], moved: In
 }
 
 pub proof fn no_lack_keeps_order(starts: [Int], slips: [Slip], sources: [Size?]) {
-  require describes(slips, sources), every slip in slips { lacks_nothing(starts, slip) }
+  require lists_orderly_slips(slips, sources), every slip in slips { lacks_nothing(starts, slip) }
   claim is_orderly_choice(starts, slips, sources)
 
   prove every lower in 0..sources.size {
@@ -224,7 +226,7 @@ pub proof fn no_lack_keeps_order(starts: [Int], slips: [Slip], sources: [Size?])
 }
 
 pub proof fn spans_are_chosen(chosen: [Size?], starts: [Int], slips: [Slip], sources: [Size?]) {
-  require describes(slips, sources), chosen.size == sources.size
+  require lists_orderly_slips(slips, sources), chosen.size == sources.size
   require is_orderly_choice(starts, slips, sources)
   require every row in 0..sources.size {
     chosen[row]
@@ -260,7 +262,9 @@ proof fn spans_cover(starts: [Int], slip: Slip, row: Int, at: Int) {
 }
 
 pub proof fn all_stretches_are_everything(starts: [Int], slips: [Slip], sources: [Size?]) {
-  require describes(slips, sources), has_plain_gaps(sources), names_every_stretch(starts, slips)
+  require lists_orderly_slips(slips, sources),
+    has_plain_gaps(sources),
+    names_every_stretch(starts, slips)
   claim every row in 0..sources.size {
     chosen_source(row, starts, slips, sources) == source_at(sources, row)
   }

@@ -1,9 +1,9 @@
 // The best repair has no slip that gains less than its margins, since the same repair without that
 // slip would be better. So a slip that does gain less has a pin, which keeps it from being undone.
 
+import ../options { Options }
 import ../ranking { Puzzle, gain_of, net_gain, source_at }
 import ../rules { has_pin, is_weak, stretch_count }
-import ../scoring { Options }
 import ../slips { Slip }
 
 // None of rows start..end keeps its value, and the rows on either side do.
@@ -128,7 +128,7 @@ pub proof fn best_clears_margin(puzzle: Puzzle, sources: [Size?], slips: [Slip])
   require sources.size <= Size.max_items()
   require puzzle.allows(sources),
     puzzle.is_best_within(sources, sources),
-    puzzle.describes(slips, sources)
+    puzzle.lists_slip_gains(slips, sources)
 
   claim weak_slips_have_pins(slips, puzzle.options)
 

@@ -1,12 +1,12 @@
 // Narrows a realignment to the stretches that the caller accepts.
 
 import ./proofs/accepting {
-  spans_are_chosen, is_spanned, lack_breaks_order, lacks_above, lacks_below, lacks_nothing,
-  no_lack_keeps_order,
+  is_spanned, lack_breaks_order, lacks_above, lacks_below, lacks_nothing, no_lack_keeps_order,
+  spans_are_chosen,
 }
 import ./rules {
-  describes, is_first_stray_start, is_orderly_choice, keeps_order, lists_chosen, names_stretches,
-  starts_stretch,
+  is_first_stray_start, is_orderly_choice, keeps_order, lists_chosen, lists_orderly_slips,
+  names_stretches, starts_stretch,
 }
 import ./slips { Slip, Stretch }
 
@@ -24,7 +24,7 @@ ChoiceProblem is Shown {
 // Returns the value that each row gets if only the stretches that start at these rows are applied.
 pub fn accepted_sources(slips: [Slip], sources: [Size?], starts: [Int]) -> List<Size?>
     fails ChoiceProblem {
-  spec is_sound = describes(slips, sources)
+  spec is_sound = lists_orderly_slips(slips, sources)
 
   claim if is_sound {
     succeeds == (names_stretches(starts, slips) and is_orderly_choice(starts, slips, sources))

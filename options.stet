@@ -1,11 +1,9 @@
-// The terms on which a repair is judged.
+// What the caller chooses for a repair, apart from the score.
+
+import ./pins { Pin }
 
 pub type NonNegative = Int where it >= 0
 pub type Positive = Int where it >= 1
-
-// The row gets the value that's now in row `source`, which may be its own, or is missing if that's
-// none.
-pub data Pin { row: Int, source: Int? }
 
 // The cost and the margin are in the units of the caller's score, so they have no defaults.
 pub data Options {
