@@ -1,8 +1,10 @@
 // The terms that the claims are written in. They're never compiled, and share nothing with the
-// code.
+// code. Those for a repair come first, and then those for pins, unsure rows and accepting.
 
 import ./ranking { Puzzle, source_at }
 import ./slipped { Accepted, Block, Extra, Options, Pin, Repair, Slip, Stretch, Unsure }
+
+// ---- What a repair has to keep ----
 
 // Each value comes from one of the rows start..end, and from below the values that are placed
 // above it. So none is used twice.
@@ -16,6 +18,34 @@ pub spec fn keeps_order(sources: [Size?], start: Int, end: Int) -> Bool {
       }
     }
 }
+
+pub spec fn keeps_confirmed(sources: [Size?], confirmed: [Int]) -> Bool {
+  every row in confirmed { 0 <= row < sources.size and sources[row] == row }
+}
+
+pub spec fn keeps_within(sources: [Size?], max_offset: Int) -> Bool {
+  every row, source in sources {
+    if source is some(value) { -max_offset <= value - row <= max_offset }
+  }
+}
+
+// No value is set aside where rows are left empty, since that would just throw it out of its row.
+// So below an empty row, the values carry on from where they left off.
+pub spec fn has_plain_gaps(sources: [Size?]) -> Bool {
+  (every row in 1..sources.size {
+    if sources[row - 1] is none and sources[row] is some(value) { carries_on(sources, value) }
+  })
+    and (sources.is_empty()
+      or sources[sources.size - 1] is not none
+      or carries_on(sources, sources.size))
+}
+
+// The value before this one is placed, if there is one.
+pub spec fn carries_on(sources: [Size?], value: Int) -> Bool {
+  value == 0 or any source in sources { source == value - 1 }
+}
+
+// ---- Missing rows, extra values and misfits ----
 
 pub spec fn is_rising(rows: [Size]) -> Bool {
   every lower in 0..rows.size {
@@ -68,112 +98,7 @@ pub spec fn accounts_for_rows(
   }
 }
 
-// There's a list just if there's a leeway.
-pub spec fn tells_unsure(unsure: List<Unsure>?, sources: [Size?], puzzle: Puzzle) -> Bool {
-  opaque
-
-  leeway = puzzle.options.leeway else return unsure is none
-  unsure is some(rows) and lists_unsure(rows, sources, puzzle, leeway, sources.size)
-}
-
-// The list has just the unsure rows above `end`, once each and from the top down.
-pub spec fn lists_unsure(
-  unsure: [Unsure],
-  sources: [Size?],
-  puzzle: Puzzle,
-  leeway: Int,
-  end: Int,
-) -> Bool {
-  (every lower in 0..unsure.size {
-    every upper in 0..lower { unsure[upper].row < unsure[lower].row }
-  })
-    and (every entry in unsure {
-      entry.row < end
-        and puzzle.is_unsure(entry.row, sources, leeway)
-        and lists_choices(entry.choices, entry.row, sources, puzzle, leeway)
-    })
-    and every row in 0..end {
-      if puzzle.is_unsure(row, sources, leeway) {
-        any entry in unsure { entry.row == row }
-      }
-    }
-}
-
-// The list has just what the proposal and the contenders give the row.
-pub spec fn lists_choices(
-  choices: [Size?],
-  row: Int,
-  sources: [Size?],
-  puzzle: Puzzle,
-  leeway: Int,
-) -> Bool {
-  opaque
-
-  is_in_order(choices) and every choice: Size? {
-    choices.has(choice)
-      == (choice == source_at(sources, row) or puzzle.is_contested(row, choice, leeway))
-  }
-}
-
-// Missing comes first, and then the values from the top down, once each.
-pub spec fn is_in_order(choices: [Size?]) -> Bool {
-  every lower in 0..choices.size {
-    every upper in 0..lower { (choices[upper] else -1) < (choices[lower] else -1) }
-  }
-}
-
-pub spec fn keeps_confirmed(sources: [Size?], confirmed: [Int]) -> Bool {
-  every row in confirmed { 0 <= row < sources.size and sources[row] == row }
-}
-
-pub spec fn keeps_pins(sources: [Size?], pins: [Pin]) -> Bool {
-  every pin in pins { keeps_pin(sources, pin) }
-}
-
-pub spec fn keeps_pin(sources: [Size?], pin: Pin) -> Bool {
-  0 <= pin.row < sources.size and source_at(sources, pin.row) == pin.source
-}
-
-// The pins let this row have this value, or be left empty if it's none.
-pub spec fn pins_admit(pins: [Pin], row: Int, choice: Int?) -> Bool {
-  every pin in pins {
-    if pin.row == row { pin.source == choice }
-  }
-}
-
-pub spec fn keeps_within(sources: [Size?], max_offset: Int) -> Bool {
-  every row, source in sources {
-    if source is some(value) { -max_offset <= value - row <= max_offset }
-  }
-}
-
-// No value is set aside where rows are left empty, since that would just throw it out of its row.
-// So below an empty row, the values carry on from where they left off.
-pub spec fn has_plain_gaps(sources: [Size?]) -> Bool {
-  (every row in 1..sources.size {
-    if sources[row - 1] is none and sources[row] is some(value) { carries_on(sources, value) }
-  })
-    and (sources.is_empty()
-      or sources[sources.size - 1] is not none
-      or carries_on(sources, sources.size))
-}
-
-// The value before this one is placed, if there is one.
-pub spec fn carries_on(sources: [Size?], value: Int) -> Bool {
-  value == 0 or any source in sources { source == value - 1 }
-}
-
-// The row is confirmed, and the table doesn't have it.
-pub spec fn is_stray_confirmed(row: Int, confirmed: [Int], row_count: Int) -> Bool {
-  confirmed.has(row) and not (0 <= row < row_count)
-}
-
-// The row has fewer cells than are needed, and none above it does.
-pub spec fn is_first_short_row<Cell>(row: Int, rows: [List<Cell>], needed: Int) -> Bool {
-  0 <= row < rows.size
-    and rows[row].size < needed
-    and every above in 0..row { rows[above].size >= needed }
-}
+// ---- Slips and their gains ----
 
 // The slips are just the runs of rows that don't keep their values.
 pub spec fn lists_slips(slips: [Slip], sources: [Size?]) -> Bool {
@@ -242,6 +167,14 @@ pub spec fn slip_gain(
     - changes * options.change_cost
 }
 
+pub spec fn clears_margin(slips: [Slip], options: Options) -> Bool {
+  every slip in slips {
+    slip.gain >= options.margin and slip.gain >= options.margin * slip.stretches.size
+  }
+}
+
+// ---- Tables and their previews ----
+
 // It's empty for the largest Size, which is a column that no row has.
 pub spec fn only_column(column: Size) -> Block {
   Block { start: column, end: min(column + 1, Size.largest()) }
@@ -270,31 +203,6 @@ pub spec fn block_score<Cell>(
   if source >= rows.size or row >= rows.size { return 0 }
   if not (block.start <= block.end <= rows[source].size) { return 0 }
   score(rows[source][block.start..block.end], rows[row])
-}
-
-pub spec fn clears_margin(slips: [Slip], options: Options) -> Bool {
-  every slip in slips {
-    slip.gain >= options.margin and slip.gain >= options.margin * slip.stretches.size
-  }
-}
-
-pub spec fn is_weak(slip: Slip, options: Options) -> Bool {
-  slip.gain < options.margin * slip.stretches.size
-}
-
-pub spec fn has_pin(pins: [Pin], start: Int, end: Int) -> Bool {
-  any pin in pins { start <= pin.row < end }
-}
-
-// This is the topmost pinned row in the topmost slip that doesn't gain its margins.
-pub spec fn is_first_weak_pin(row: Int, slips: [Slip], options: Options) -> Bool {
-  any at, slip in slips {
-    is_weak(slip, options)
-      and (every above in 0..at { not is_weak(slips[above], options) })
-      and slip.start <= row < slip.end
-      and has_pin(options.pins, row, row + 1)
-      and not has_pin(options.pins, slip.start, row)
-  }
 }
 
 // The cell in the preview is the row's own, unless it's in the block. Then it's the source's.
@@ -369,6 +277,114 @@ pub spec fn is_faithful<Cell>(
     and shows_extra(repair.extra, rows, block)
     and shows_table(repair.preview, rows, block, repair.sources)
 }
+
+// ---- Calls that are refused ----
+
+// The row is confirmed, and the table doesn't have it.
+pub spec fn is_stray_confirmed(row: Int, confirmed: [Int], row_count: Int) -> Bool {
+  confirmed.has(row) and not (0 <= row < row_count)
+}
+
+// The row has fewer cells than are needed, and none above it does.
+pub spec fn is_first_short_row<Cell>(row: Int, rows: [List<Cell>], needed: Int) -> Bool {
+  0 <= row < rows.size
+    and rows[row].size < needed
+    and every above in 0..row { rows[above].size >= needed }
+}
+
+// ---- Pins ----
+
+pub spec fn keeps_pins(sources: [Size?], pins: [Pin]) -> Bool {
+  every pin in pins { keeps_pin(sources, pin) }
+}
+
+pub spec fn keeps_pin(sources: [Size?], pin: Pin) -> Bool {
+  0 <= pin.row < sources.size and source_at(sources, pin.row) == pin.source
+}
+
+// The pins let this row have this value, or be left empty if it's none.
+pub spec fn pins_admit(pins: [Pin], row: Int, choice: Int?) -> Bool {
+  every pin in pins {
+    if pin.row == row { pin.source == choice }
+  }
+}
+
+pub spec fn has_pin(pins: [Pin], start: Int, end: Int) -> Bool {
+  any pin in pins { start <= pin.row < end }
+}
+
+pub spec fn is_weak(slip: Slip, options: Options) -> Bool {
+  slip.gain < options.margin * slip.stretches.size
+}
+
+// This is the topmost pinned row in the topmost slip that doesn't gain its margins.
+pub spec fn is_first_weak_pin(row: Int, slips: [Slip], options: Options) -> Bool {
+  any at, slip in slips {
+    is_weak(slip, options)
+      and (every above in 0..at { not is_weak(slips[above], options) })
+      and slip.start <= row < slip.end
+      and has_pin(options.pins, row, row + 1)
+      and not has_pin(options.pins, slip.start, row)
+  }
+}
+
+// ---- Unsure rows ----
+
+// There's a list just if there's a leeway.
+pub spec fn tells_unsure(unsure: List<Unsure>?, sources: [Size?], puzzle: Puzzle) -> Bool {
+  opaque
+
+  leeway = puzzle.options.leeway else return unsure is none
+  unsure is some(rows) and lists_unsure(rows, sources, puzzle, leeway, sources.size)
+}
+
+// The list has just the unsure rows above `end`, once each and from the top down.
+pub spec fn lists_unsure(
+  unsure: [Unsure],
+  sources: [Size?],
+  puzzle: Puzzle,
+  leeway: Int,
+  end: Int,
+) -> Bool {
+  (every lower in 0..unsure.size {
+    every upper in 0..lower { unsure[upper].row < unsure[lower].row }
+  })
+    and (every entry in unsure {
+      entry.row < end
+        and puzzle.is_unsure(entry.row, sources, leeway)
+        and lists_choices(entry.choices, entry.row, sources, puzzle, leeway)
+    })
+    and every row in 0..end {
+      if puzzle.is_unsure(row, sources, leeway) {
+        any entry in unsure { entry.row == row }
+      }
+    }
+}
+
+// The list has just what the proposal and the contenders give the row.
+pub spec fn lists_choices(
+  choices: [Size?],
+  row: Int,
+  sources: [Size?],
+  puzzle: Puzzle,
+  leeway: Int,
+) -> Bool {
+  opaque
+
+  is_in_order(choices) and every choice: Size? {
+    choices.has(choice)
+      == (choice == source_at(sources, row) or puzzle.is_contested(row, choice, leeway))
+  }
+}
+
+// Missing comes first, and then the values from the top down, once each.
+pub spec fn is_in_order(choices: [Size?]) -> Bool {
+  every lower in 0..choices.size {
+    every upper in 0..lower { (choices[upper] else -1) < (choices[lower] else -1) }
+  }
+}
+
+// ---- Accepting stretches ----
 
 // The repair is one of this table, as far as accepting its stretches depends on that.
 pub spec fn is_repair_of<Cell>(repair: Repair<Cell>, rows: [List<Cell>]) -> Bool {
