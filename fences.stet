@@ -13,7 +13,7 @@ import ./search { best_sources }
 import ./slips { find_slips, gains_margins }
 
 // This counts the draft. A table whose damage doesn't repeat seldom needs more than five.
-const max_searches = 12
+pub const max_searches = 12
 
 // Returns, for each row, the row whose value it should get, or none if it should be left empty.
 pub fn fenced_sources(

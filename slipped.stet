@@ -7,25 +7,22 @@ import ./accepting { accepted_sources }
 import ./fences { fenced_sources }
 import ./marks { marked }
 import ./options
-import ./pins { agrees_with, topmost_pin }
+import ./pins
 import ./preview { extra_cells, realigned, restored }
 import ./proofs/clear_slip { best_finds_clear_slips }
-import ./proofs/margin { best_clears_margin, weak_slips_have_pins }
 import ./proofs/negative { repairs_have_no_negative }
-import ./proofs/refusals { pin_refusals_are_true }
 import ./proofs/restoring { filled_is_saved, is_same_row, row_is_restored }
-import ./proofs/unpinned { unpinned_repair_serves }
-import ./ranking { gain_of, puzzle_of, row_gain_of }
+import ./proposal { Proposal, chosen_proposal, max_searches_per_call, without_pins }
+import ./ranking { puzzle_of }
 import ./rules {
-  accounts_for_rows, block_score, cell_score, clears_margin, fills_holes, has_pin, has_plain_gaps,
-  is_faithful, is_first_short_row, is_first_stray_start, is_first_weak_pin, is_orderly_choice,
-  is_repair_of, is_stray_confirmed, keeps_confirmed, keeps_order, keeps_pins, keeps_within,
-  lists_extra, lists_misfits, lists_missing, lists_orderly_slips, lists_slips, names_stretches,
-  only_column, row_gain, shows_choice, shows_extra, shows_saved, slip_gain, starts_stretch,
-  tells_unsure,
+  accounts_for_rows, block_score, cell_score, clears_margin, fills_holes, has_plain_gaps,
+  is_faithful, is_first_short_row, is_first_stray_start, is_orderly_choice, is_repair_of,
+  is_stray_confirmed, keeps_confirmed, keeps_order, keeps_pins, keeps_within, lists_extra,
+  lists_misfits, lists_missing, lists_orderly_slips, lists_slips, names_stretches, only_column,
+  shows_choice, shows_extra, shows_saved, slip_gain, starts_stretch, tells_unsure,
 }
 import ./search { best_sources }
-import ./slips { find_slips, gains_margins }
+import ./slips
 import ./unsure { find_unsure }
 
 pub type NonNegative = options.NonNegative
@@ -322,7 +319,7 @@ pub fn align(row_count: Size, options: Options, score: pure fn(Size, Size) -> In
   }
 
   // One search takes time in proportion to the rows, so a call does too, whatever the damage.
-  claim best_sources.calls.size <= 24
+  claim best_sources.calls.size <= max_searches_per_call
 
   claim if fails :no_such_row(row) { is_stray_confirmed(row, options.confirmed, row_count) }
   claim if fails :negative_score(row, source) {
@@ -368,64 +365,21 @@ pub fn align(row_count: Size, options: Options, score: pure fn(Size, Size) -> In
   refuse_negative_scores(row_count, options, score)
   proof repairs_have_no_negative(puzzle)
 
-  proof pin_refusals_are_true(puzzle)
+  Proposal { sources, slips: found } = chosen_proposal(row_count, options, score)
+  proof best_finds_clear_slips(puzzle, sources, found)
 
-  // Pins change the draft, and so its fences. Those can shut out the repair that's proposed without
-  // pins, even if it keeps them all, so that one is tried before a pin is called weak. It's a pass
-  // of this loop, since with a second call or a helper the prover can't show that nothing panics.
-  var weak_row: Int? = none
-  loop {
-    invariant if weak_row is some(row) { puzzle.is_weak_pin(row) and not options.pins.is_empty() }
-    invariant best_sources.calls.size <= if weak_row is none { 0 } else { 12 }
-    decreases Int(weak_row is none)
-
-    terms = if weak_row is none { options } else { without_pins(options) }
-    proof pin_refusals_are_true(puzzle_of(row_count, terms, score))
-    sources = fenced_sources(row_count, terms, score) catch pin {
-      fail Problem.impossible_pin(pin.row)
-    }
-
-    found = find_slips(sources, options, score)
-    proof {
-      prove every slip in found {
-        range_list(slip.start, slip.end).sum(row => row_gain(sources, row, score))
-          == gain_of(puzzle_of(row_count, terms, score), sources, slip.start, slip.end)
-      } by {
-        sum_same(
-          range_list(slip.start, slip.end),
-          row => row_gain(sources, row, score),
-          row => row_gain_of(puzzle_of(row_count, terms, score), sources, row),
-        )
-      }
-
-      best_clears_margin(puzzle_of(row_count, terms, score), sources, found)
-    }
-
-    if weak_row is some(row) {
-      if not agrees_with(sources, options.pins) { fail Problem.weak_pin(row) }
-      proof unpinned_repair_serves(puzzle, puzzle_of(row_count, terms, score), sources)
-    } else {
-      refuse_weak_pins(found, options) catch :weak_pin(row) {
-        weak_row = row
-        continue
-      }
-    }
-
-    proof best_finds_clear_slips(puzzle, sources, found)
-    missing = empty_rows(sources)
-    extra = unplaced_values(sources)
-    misfits = misfit_rows(sources, options, score)
-    doubts = if options.leeway is some(leeway) {
-      find_unsure(sources, leeway, options, score)
-    } else {
-      none
-    }
-
-    return Alignment { slips: found, sources, missing, extra, misfits, unsure: doubts }
+  prove sources.size == row_count
+  missing = empty_rows(sources)
+  extra = unplaced_values(sources)
+  misfits = misfit_rows(sources, options, score)
+  doubts = if options.leeway is some(leeway) {
+    find_unsure(sources, leeway, options, score)
+  } else {
+    none
   }
-}
 
-fn without_pins(options: Options) -> Options { Options { ..options, pins: [] } }
+  Alignment { slips: found, sources, missing, extra, misfits, unsure: doubts }
+}
 
 // An empty row scores 0, so with a score below that it would pay to move right values, just to
 // empty a row. Counting it as 0 would quietly find nothing with a score that's never positive.
@@ -465,25 +419,6 @@ fn refuse_negative_scores(row_count: Size, options: Options, score: pure fn(Size
         prove puzzle.is_negative(source, row)
         fail Problem.negative_score(row, source)
       }
-    }
-  }
-}
-
-// Only a pin can make the search choose a slip that doesn't gain its margins.
-fn refuse_weak_pins(found: [Slip], options: Options) fails Problem {
-  claim if fails { fails :weak_pin(row) and has_pin(options.pins, row, row + 1) }
-  claim if weak_slips_have_pins(found, options) {
-    if fails :weak_pin(row) {
-      is_first_weak_pin(row, found, options)
-    } else {
-      clears_margin(found, options)
-    }
-  }
-
-  for slip in found {
-    if gains_margins(slip, options) { continue }
-    if topmost_pin(options.pins, row => slip.start <= row < slip.end) is some(row) {
-      fail Problem.weak_pin(row)
     }
   }
 }

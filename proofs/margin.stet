@@ -2,8 +2,8 @@
 // slip would be better. So a slip that does gain less has a pin, which keeps it from being undone.
 
 import ../options { Options }
-import ../ranking { Puzzle, gain_of, net_gain, source_at }
-import ../rules { has_pin, is_weak, stretch_count }
+import ../ranking { Puzzle, gain_of, net_gain, puzzle_of, row_gain_of, source_at }
+import ../rules { has_pin, is_weak, row_gain, stretch_count }
 import ../slips { Slip }
 
 // None of rows start..end keeps its value, and the rows on either side do.
@@ -115,6 +115,30 @@ proof fn slip_clears_margin(puzzle: Puzzle, sources: [Size?], start: Int, end: I
     .map(row => if start <= row < end { Size(row) } else { sources[row] })
   undoing_is_allowed(puzzle, sources, undone, start, end)
   slip_adds(puzzle, sources, undone, start, end)
+}
+
+// A slip's rows gain the same by the caller's score as in the puzzle that's made from it.
+pub proof fn gains_match_puzzle(
+  row_count: Size,
+  options: Options,
+  score: pure fn(Size, Size) -> Int,
+  sources: [Size?],
+  slips: [Slip],
+) {
+  puzzle = puzzle_of(row_count, options, score)
+
+  require puzzle.allows(sources), every slip in slips { slip.start <= slip.end <= row_count }
+
+  claim every slip in slips {
+    range_list(slip.start, slip.end).sum(row => row_gain(sources, row, score))
+      == gain_of(puzzle, sources, slip.start, slip.end)
+  } by {
+    sum_same(
+      range_list(slip.start, slip.end),
+      row => row_gain(sources, row, score),
+      row => row_gain_of(puzzle, sources, row),
+    )
+  }
 }
 
 pub spec fn weak_slips_have_pins(slips: [Slip], options: Options) -> Bool {
