@@ -15,6 +15,13 @@ import ./slips { find_slips, gains_margins }
 // This counts the draft. A table whose damage doesn't repeat seldom needs more than five.
 pub const max_searches = 12
 
+// Until this search, a fence only falls once a search shows that it isn't needed. After it, all
+// that could fall are taken down at once.
+const last_gradual_search = max_searches - 2
+
+// A search after this one has no fences, so none can fall.
+const last_fenced_search = max_searches - 1
+
 // Returns, for each row, the row whose value it should get, or none if it should be left empty.
 pub fn fenced_sources(
   row_count: Size,
@@ -39,7 +46,7 @@ pub fn fenced_sources(
   loop {
     invariant searches == best_sources.calls.size and searches < max_searches
     invariant searches == 0 or puzzle.is_best_draft(draft)
-    invariant fences.is_empty() or 0 < searches < max_searches - 1
+    invariant fences.is_empty() or 0 < searches < last_fenced_search
     invariant draft.size <= Size.max_items()
     invariant every row in fences { 0 <= row < row_count and is_beside_slip(draft, row) }
     decreases max_searches - searches
@@ -73,10 +80,12 @@ pub fn fenced_sources(
     // Where damage repeats, each fence that falls can topple the next, all along the table. So in
     // the end, all that could fall are taken down at once, and the next search needs all the rest.
     // That's only tested, so to make the limit certain, a search after it would have no fences.
-    fences = match max_searches - searches {
-      1 => []
-      2 => lasting_fences(fences, options.confirmed, sources)
-      else => needed
+    fences = if searches < last_gradual_search {
+      needed
+    } else if searches < last_fenced_search {
+      lasting_fences(fences, options.confirmed, sources)
+    } else {
+      []
     }
   }
 }
