@@ -339,9 +339,6 @@ These are proved for tables of any length, and for a score that could give any a
   accept only some stretches, a pin may not be kept, and a value that the whole repair would have
   placed may end up in `extra`.
 - They count a call's searches, and not its time. That the time grows with the rows is only tested.
-- The rule on panics is proved in full for `repair_block`. For `repair_column` and `align` it leaves
-  some shared functions to that proof, which reaches them with every table of scores. proved.stet
-  lists them.
 - They take it that your score returns an answer for any value in any row of the table.
 - They leave out running out of memory. That includes the one panic that they allow, which is an
   overflow in counting a grid of 2^63 or more cells (`trail_count`).

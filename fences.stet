@@ -41,14 +41,24 @@ pub fn fenced_sources(
   spec var draft: List<Size?> = []
 
   // The draft is a pass of this loop, since with a second call of best_sources the prover can't
-  // show that the search never panics.
-  var searches = 0, fences = List<Int>()
-  loop {
-    invariant searches == best_sources.calls.size and searches < max_searches
+  // show that nothing panics. Nor can it if the result is returned from inside the loop. See
+  // proved.stet.
+  var searches = 0, fences = List<Int>(), is_settled = false, settled = List<Size?>()
+  while not is_settled {
+    invariant searches == best_sources.calls.size
+    invariant 0 <= searches <= max_searches and (is_settled or searches < max_searches)
+    invariant if is_settled {
+      searches > 0
+        and puzzle.allows(settled)
+        and puzzle.is_best_within(settled, draft)
+        and puzzle.is_best_within(settled, settled)
+    }
+
     invariant searches == 0 or puzzle.is_best_draft(draft)
-    invariant fences.is_empty() or 0 < searches < last_fenced_search
+    invariant is_settled or fences.is_empty() or 0 < searches < last_fenced_search
     invariant draft.size <= Size.max_items()
-    invariant every row in fences { 0 <= row < row_count and is_beside_slip(draft, row) }
+    invariant fences.all(row => 0 <= row < row_count)
+    invariant every row in fences { is_beside_slip(draft, row) }
     decreases max_searches - searches
 
     is_draft = searches == 0
@@ -60,21 +70,25 @@ pub fn fenced_sources(
     }
 
     proof fences_keep_pins(puzzle, puzzle_of(row_count, terms, score), draft, fences)
+    prove every row in terms.confirmed { 0 <= row < row_count }
     prove terms.confirmed.all(row => 0 <= row < row_count)
     sources = best_sources(row_count, terms, score)
     searches += 1
     if is_draft {
       spec draft = sources
+      prove sources.size == row_count and sources.all(source => (source else 0) < row_count)
       fences = fences_of(sources, options, score)
       continue
     }
 
     // The margin can trim a doubtful stretch off the end of a slip. The fence that's left behind
     // might cut another slip in two, so it's taken down. That stretch may then join the next slip.
-    needed = fences.filter(row => is_moved(sources, row - 1) or is_moved(sources, row + 1))
+    needed = needed_fences(fences, sources)
     if needed.size == fences.size {
       proof fences_keep_best(puzzle, puzzle_of(row_count, terms, score), sources, draft, fences)
-      return sources
+      settled = sources
+      is_settled = true
+      continue
     }
 
     // Where damage repeats, each fence that falls can topple the next, all along the table. So in
@@ -88,14 +102,25 @@ pub fn fenced_sources(
       []
     }
   }
+
+  settled
+}
+
+// Returns the fences that are beside a row that's moved.
+fn needed_fences(fences: [Int], sources: [Size?]) -> List<Int> {
+  proved require fences.all(row => 0 <= row < sources.size)
+  claim never panics
+  claim result.size <= fences.size
+
+  fences.filter(row => is_moved(sources, row - 1) or is_moved(sources, row + 1))
 }
 
 // Returns the fences that will still be needed, however many of the others fall. The rows between
 // two fences are repaired the same way for as long as both stand. So a fence lasts if the row
 // beside it is moved, and the next fence on that side lasts too, or is held up by those same rows.
 fn lasting_fences(fences: [Int], confirmed: [Int], sources: [Size?]) -> List<Int> {
-  require fences.all(row => 0 <= row < sources.size)
-  require confirmed.all(row => 0 <= row < sources.size)
+  proved require fences.all(row => 0 <= row < sources.size)
+  proved require confirmed.all(row => 0 <= row < sources.size)
   claim never panics
   claim every row in result { fences.has(row) }
 
@@ -124,7 +149,8 @@ fn lasting_fences(fences: [Int], confirmed: [Int], sources: [Size?]) -> List<Int
 
 // A slip that doesn't gain its margins gets no fences, since it may be a piece of one that does.
 fn fences_of(draft: [Size?], options: Options, score: pure fn(Size, Size) -> Int) -> List<Int> {
-  claim every row in result { 0 <= row < draft.size and is_beside_slip(draft, row) }
+  claim result.all(row => 0 <= row < draft.size)
+  claim every row in result { is_beside_slip(draft, row) }
 
   var fences = List<Int>()
   for slip in find_slips(draft, options, score) {

@@ -14,6 +14,22 @@ import ./slips { Slip, find_slips, gains_margins }
 
 pub data Proposal { sources: List<Size?>, slips: List<Slip> }
 
+// It's the repair that should be chosen, with its true slips, and each of those gains its margins.
+spec fn Proposal.is_right_for(
+  self,
+  row_count: Size,
+  options: Options,
+  score: pure fn(Size, Size) -> Int,
+) -> Bool {
+  puzzle = puzzle_of(row_count, options, score)
+  puzzle.allows(@sources)
+    and puzzle.is_chosen(@sources)
+    and puzzle.is_best_within(@sources, @sources)
+    and lists_slips(@slips, @sources)
+    and clears_margin(@slips, options)
+    and every slip in @slips { slip.gain == slip_gain(slip, @sources, options, score) }
+}
+
 // Pins change the draft, and so its fences. Those can shut out the repair that's proposed without
 // pins, even if it keeps them all, so that one is tried before a pin is called weak.
 type Attempt = with_pins | without_pins(weak_row: Int)
@@ -45,44 +61,41 @@ pub fn chosen_proposal(
   }
 
   claim best_sources.calls.size <= max_searches_per_call
-  claim if succeeds {
-    puzzle.allows(result.sources) and puzzle.is_chosen(result.sources)
-  }
+  claim if succeeds { result.is_right_for(row_count, options, score) }
 
-  claim if succeeds { puzzle.is_best_within(result.sources, result.sources) }
-  claim if succeeds {
-    lists_slips(result.slips, result.sources) and clears_margin(result.slips, options)
-  }
+  // Two calls of best_proposal would be plainer, but the prover couldn't then show that nothing
+  // panics. Nor can it if the result is returned from inside the loop. See proved.stet.
+  var attempt = Attempt.with_pins, chosen: Proposal? = none
+  while chosen is none {
+    invariant if chosen is some(done) { done.is_right_for(row_count, options, score) }
+    invariant if chosen is some(done) and options.pins.is_empty() {
+      fenced_sources(row_count, options, score) returns best and best == done.sources
+    }
 
-  claim if succeeds {
-    every slip in result.slips { slip.gain == slip_gain(slip, result.sources, options, score) }
-  }
-
-  // The attempts share one call of best_proposal. To show that nothing panics, the prover follows
-  // the score through the whole search at each call, and two of those take it past its limit.
-  var attempt = Attempt.with_pins
-  loop {
     invariant if attempt is :without_pins(row) {
       puzzle.is_weak_pin(row) and not options.pins.is_empty()
     }
 
-    invariant best_sources.calls.size <= if attempt is :with_pins { 0 } else { max_searches }
-    decreases Int(attempt is :with_pins)
+    invariant best_sources.calls.size
+      <= max_searches * (Int(attempt is not :with_pins) + Int(chosen is not none))
+    decreases Int(attempt is :with_pins) + Int(chosen is none)
 
     terms = if attempt is :with_pins { options } else { without_pins(options) }
     proposal = best_proposal(row_count, terms, score)
     match attempt {
-      :with_pins => {
-        weak_row = first_weak_pin(proposal.slips, options) else return proposal
-        attempt = :without_pins(weak_row)
+      :with_pins => match first_weak_pin(proposal.slips, options) {
+        some(weak_row) => attempt = :without_pins(weak_row)
+        none => chosen = proposal
       }
       :without_pins(weak_row) => {
         if not agrees_with(proposal.sources, options.pins) { fail Problem.weak_pin(weak_row) }
         proof unpinned_repair_serves(puzzle, puzzle_of(row_count, terms, score), proposal.sources)
-        return proposal
+        chosen = proposal
       }
     }
   }
+
+  chosen else never
 }
 
 pub fn without_pins(options: Options) -> Options { Options { ..options, pins: [] } }

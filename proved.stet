@@ -1,9 +1,11 @@
 // A claim about a function that takes a score is only proved for the scores that it's given. These
 // look their answers up in a table that could hold anything, so they stand for any score.
 //
-// The claims on `repair_block` rule out every panic but trail_count's, for any table and score. The
-// others leave the functions that they list to those, since following them again takes the prover
-// past its limit.
+// To show that nothing panics, the prover follows the score through the whole search, at each call
+// that leads there. That's near its limit, so three things keep it short:
+// - The helpers that take no score claim `never panics` themselves, so it skips them.
+// - chosen_proposal and fenced_sources each reach the search by just one call, in a loop.
+// - Those loops end by their conditions, since a `return` from inside one takes it past the limit.
 
 import ./proofs/accepting { all_stretches_are_everything }
 import ./ranking { puzzle_of }
@@ -12,23 +14,11 @@ import ./rules {
 }
 import ./search { trail_count }
 import ./slipped { Accepted, Alignment, Block, Options, Repair, align, repair_block, repair_column }
-import ./unsure
 
 // The table has just the rows that exist, so this also shows that no other row is asked about.
 pub fn align_by_any_score(options: Options, scores: [List<Int>]) -> Alignment {
   require scores.all(row => row.size == scores.size)
-  claim never panics except [
-    trail_count,
-    search.Merit.with_charge,
-    search.Merit.with_row,
-    search.trace_back,
-    search.Grid.trail,
-    search.best_sources,
-    unsure.sum,
-    unsure.find_unsure,
-    unsure.choices_of,
-    unsure.Layer.at,
-  ]
+  claim never panics except [trail_count]
   claim terminates
 
   align(scores.size, options, (source, row) => scores[row][source])
@@ -51,20 +41,7 @@ pub fn repair_column_by_any_score(
   options: Options,
   scores: Map<(Text, List<Text>), Int>,
 ) -> Repair<Text> {
-  claim never panics except [
-    trail_count,
-    search.Merit.with_charge,
-    search.Merit.with_row,
-    search.trace_back,
-    search.Grid.trail,
-    search.best_sources,
-    unsure.sum,
-    unsure.find_unsure,
-    unsure.choices_of,
-    unsure.Layer.at,
-    align,
-    repair_block,
-  ]
+  claim never panics except [trail_count]
   claim terminates
 
   repair_column(rows, column, options, (value, row) => scores.get((value, copy row)) else 0)
@@ -89,20 +66,7 @@ pub fn repair_int_column_by_any_score(
   options: Options,
   scores: Map<(Int, List<Int>), Int>,
 ) -> Repair<Int> {
-  claim never panics except [
-    trail_count,
-    search.Merit.with_charge,
-    search.Merit.with_row,
-    search.trace_back,
-    search.Grid.trail,
-    search.best_sources,
-    unsure.sum,
-    unsure.find_unsure,
-    unsure.choices_of,
-    unsure.Layer.at,
-    align,
-    repair_block,
-  ]
+  claim never panics except [trail_count]
   claim terminates
 
   repair_column(rows, column, options, (value, row) => scores.get((value, copy row)) else 0)
@@ -139,20 +103,7 @@ pub fn saved_table(
     cell_score(rows, column, source, row, (value, cells) => scores.get((value, copy cells)) else 0)
   })
 
-  claim never panics except [
-    trail_count,
-    search.Merit.with_charge,
-    search.Merit.with_row,
-    search.trace_back,
-    search.Grid.trail,
-    search.best_sources,
-    unsure.sum,
-    unsure.find_unsure,
-    unsure.choices_of,
-    unsure.Layer.at,
-    align,
-    repair_block,
-  ]
+  claim never panics except [trail_count]
   claim terminates
   claim (succeeds or fails :impossible_pin(_) or fails :weak_pin(_))
     == (rows.all(row => column < row.size)

@@ -223,6 +223,7 @@ fn explore(
       if row + offset < size {
         before = paths.best_after(if offset == 0 { change_back } else { new_stretch })
         trail.before_place = before.last_move
+        prove 0 <= start + row + offset < row_count and start + row < row_count
         fit = score(start + row + offset, start + row)
         below[at].placed = before.merit.map(merit => merit.with_row(fit, offset != 0))
         prove band.kept(start + row, source, worth_of(below[at].placed))
@@ -296,6 +297,8 @@ fn explore(
 // Drops the paths that break a pin on the row that they've just passed. A path that's at index 0,
 // and ends by placing a value, has placed `first_source`.
 fn keep_demand(edit arrivals: List<Paths>, demand: Demand, first_source: Int) {
+  require -Size.largest() <= first_source <= 2 * Size.largest()
+  claim never panics
   claim is_filtered(arrivals, old arrivals, demand, first_source)
 
   for at in 0..arrivals.size {
@@ -308,22 +311,19 @@ fn keep_demand(edit arrivals: List<Paths>, demand: Demand, first_source: Int) {
 pub fn trail_count(size: Size, width: Int) -> Int { (size + 1) * width }
 
 fn trace_back(start: Size, end: Size, grid: Grid) -> List<Size?> {
-  spec leads_back = grid.leads_back(start, end, end, grid.last_move)
-
   require start <= end
-  claim if leads_back { result == grid.path(start, end, end, grid.last_move) }
+  proved require grid.leads_back(start, end, end, grid.last_move)
+  claim never panics
+  claim result == grid.path(start, end, end, grid.last_move)
   claim result.size == end - start and keeps_order(result, start, end)
 
   size = end - start
   var sources = List<Size?>.filled(size, none)
   var row: Size = size, source: Size = size, move = grid.last_move
   while row > 0 or source > 0 {
-    invariant if leads_back {
-      grid.leads_back(start, start + row, start + source, move)
-        and grid.path(start, end, end, grid.last_move)
-          == grid.path(start, start + row, start + source, move) + sources[row..]
-    }
-
+    invariant grid.leads_back(start, start + row, start + source, move)
+    invariant grid.path(start, end, end, grid.last_move)
+      == grid.path(start, start + row, start + source, move) + sources[row..]
     invariant every above in 0..row { sources[above] is none }
     invariant keeps_order(sources, start + source, end)
     decreases row + source
@@ -355,10 +355,9 @@ fn Grid.trail(self, row: Size, source: Size) -> Trail {
 
 // The best path of all, once those that end in a gap have paid for changing their offset.
 fn Paths.best_after(self, charge: Charge) -> Candidate {
-  claim if @is_small() and 0 <= charge.cost <= 1 << 64 and 0 <= charge.stretches <= 1 {
-    has_room(result.merit)
-  }
-
+  proved require @is_small() and 0 <= charge.cost <= 1 << 64 and 0 <= charge.stretches <= 1
+  claim never panics
+  claim has_room(result.merit)
   claim result.is_best(self, :place, charge.worth())
 
   gap = better(
@@ -399,6 +398,9 @@ fn Merit.beats(self, other: Merit) -> Bool {
 }
 
 fn Merit.with_row(self, fit: Int, is_disturbed: Bool) -> Merit {
+  proved require has_room(self)
+  claim never panics
+
   Merit { ..self, score: @score + fit, disturbed_rows: @disturbed_rows + Int(is_disturbed) }
 }
 

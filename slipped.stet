@@ -398,7 +398,10 @@ fn refuse_negative_scores(row_count: Size, options: Options, score: pure fn(Size
   // The row below the last confirmed one. No value from above it may come this far.
   var start: Size = 0
   for row in 0..row_count {
-    invariant start <= row and (start == 0 or is_confirmed[start - 1])
+    invariant start <= row
+
+    // With `start == 0 or …`, the prover can't show that align never panics.
+    invariant every above in max(start - 1, 0)..start { is_confirmed[above] }
     invariant every above in start..row { not is_confirmed[above] }
     invariant every above in 0..row {
       every source in 0..row_count { not puzzle.is_negative(source, above) }

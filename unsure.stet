@@ -33,6 +33,7 @@ type Gains { placed: i128? = none, left_empty: i128? = none }
 type Layer { first: Size, gains: List<Gains> }
 
 fn Layer.at(self, next: Int) -> Gains {
+  require next >= 0
   claim exact(result.placed) == @gain(next, false) and exact(result.left_empty) == @gain(next, true)
 
   @gains.get(next - @first) else Gains {}
@@ -164,6 +165,7 @@ fn moves_of(
 
     source = here.first + at
     if below.first <= source + 1 <= below.last and admits(demand, source) {
+      prove source + 1 < windows.size
       gains[at].placed = if source == row { 0 } else { score(source, row) - now }
     }
 
@@ -189,6 +191,8 @@ fn last_rests(window: Window, row_count: Size) -> Layer {
 
 // The most that a row and those below it can gain, by what was done with the row above it.
 fn rests_before(moves: Layer, below: Layer, change_cost: NonNegative) -> Layer {
+  proved require moves.is_one_row() and below.is_within(Size.largest())
+  claim never panics
   claim result.is_rests(moves, below, change_cost)
 
   charge = -i128(change_cost)
@@ -218,6 +222,8 @@ fn rests_before(moves: Layer, below: Layer, change_cost: NonNegative) -> Layer {
 
 // The most that a row and those above it can gain, by what's done with that row.
 fn leads_after(moves: Layer, above: Layer, change_cost: NonNegative) -> Layer {
+  proved require moves.is_one_row() and above.is_within(Size.largest())
+  claim never panics
   claim result.is_leads(moves, above, change_cost)
 
   charge = -i128(change_cost)
@@ -250,6 +256,9 @@ fn leads_after(moves: Layer, above: Layer, change_cost: NonNegative) -> Layer {
 // What a row is given by the proposal, and by the repairs that gain at least `least`. The layers
 // are for the positions just below that row.
 fn choices_of(proposed: Size?, leads: Layer, rests: Layer, least: i128) -> List<Size?> {
+  proved require leads.is_within(Size.largest()) and rests.is_within(Size.largest())
+  proved require leads.end() <= Size.largest()
+  claim never panics
   claim if leads.covers(proposed) { is_choices(result, proposed, leads, rests, least) }
 
   var choices = List<Size?>(), may_be_missing = proposed is none
