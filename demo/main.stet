@@ -69,7 +69,9 @@ fn print_findings(repair: Repair<Text>, rows: [List<Text>]) {
 fn main() {
   rows = csv.rows(customers, ',')
 
-  // The header is confirmed, so that it stays on top.
+  // The header is confirmed, so that it stays on top. The leeway is half of what README.md advises,
+  // so that only Ada's and Ben's tie is shown. With 10, the rows at each end of the slip are unsure
+  // too, since moving it by a row loses just one fit.
   options = Options { max_offset: 5, change_cost: 5, margin: 20, confirmed: [0], leeway: 5 }
   repair = repair_column(rows, code_column, options, (code, row) => fit(code, row))
 

@@ -71,7 +71,8 @@ fn Proposal.applied_rows(self, starts: [Int]) -> Set<Int> {
   applied
 }
 
-// What the ticket's words give, even if that has a value twice.
+// Those rows come from the whole repair and the others from the table, even if that has a value
+// twice.
 fn Proposal.expected(self, starts: [Int]) -> Accepted<Int> {
   applied = @applied_rows(starts)
   whole = @repair.filled_with(blank)
@@ -99,7 +100,7 @@ fn Proposal.start_around(self, row: Int) -> Size {
     else panic("row {row} isn't in a stretch")
 }
 
-test "a choice gives what the ticket says, unless a value would repeat or be out of order" (
+test "a choice applies just its stretches, unless a value would repeat or be out of order" (
   seed: u64,
 ) {
   proposal = drawn_proposal(seed)
