@@ -35,8 +35,8 @@ Hamburg ?
 Cologne 50667
 Munich 80331
 ```
-demo/main.stet reads a CSV with a header, and prints all that was found. To try it, use `stet build
-demo/main.stet -o tmp/demo && tmp/demo`.
+demo/main.stet reads a CSV with a header, and prints all that was found. You can try it in this
+folder with `stet run demo/main.stet`.
 
 ## Making a call
 Rows and columns count from 0, a range includes its `start` but not its `end`, and a value is named
@@ -47,7 +47,7 @@ columns separately, call once for each.
 |-|-|-|
 | `repair_column(rows, column, options, score)` | One column | A cell and a row |
 | `repair_block(rows, Block { start, end }, options, score)` | Adjacent columns that slipped together | The block's cells and a row |
-| `align(row_count, options, score)` | Data in any other form | The numbers of the value and of the row to try it in |
+| `align(row_count, options, score)` | Data in any other form | The value's present row, and the row to try it in |
 
 A *slip* is a run of rows that the repair changes. It has one or more *stretches*, in each of which
 the values have slipped by the same *offset*, which is negative if they slipped up. Its *gain* is
@@ -180,11 +180,11 @@ If your list is sorted by town, each code fits every row of its town, so the sco
 of them lost its code. Give a `leeway` to find such rows.
 
 A repair is *allowed* if it keeps the values in order, uses none twice, and keeps your `max_offset`,
-confirmed rows and pins. Each of its gaps also has to leave rows empty or set values aside, and not
-both. A *contender* is an allowed repair whose total gain is at most `leeway` below the highest,
-whatever the margin. A `row` is in `unsure` if some contender gives it something other than the
-proposal does. Its `choices` are all that the proposal and the contenders give it, with none first
-if it could be missing.
+confirmed rows and pins. It can't just throw a value out of its row, so a change of offset leaves
+rows empty or sets values aside, and never both. A *contender* is an allowed repair whose total gain
+is at most `leeway` below the highest, whatever the margin. A `row` is in `unsure` if some contender
+gives it something other than the proposal does. Its `choices` are all that the proposal and the
+contenders give it, with none first if it could be missing.
 
 Look up the middle of a run of unsure rows, pin what you find, and call again. Each pin settles
 about half the run. But a code can't always show where its row's value is, so **pin a row only if
@@ -300,8 +300,9 @@ Gina Hamburg 20095
 ## What's proved
 These hold for tables of any length, and for a score that could give any answers. The claims are in
 slipped.stet and proved.stet, and rules.stet and ranking.stet have their exact terms.
-- The repair is an allowed one, so no value is invented, used twice or put out of order, and
-  confirmed rows never move. Every value is either placed or listed as extra, and never both.
+- The repair is allowed: its values stay in order, none is invented, used twice or thrown out of its
+  row, and it keeps your `max_offset`, confirmed rows and pins. Every value is either placed or
+  listed as extra, and never both.
 - Each slip gains at least one margin for each of its stretches.
 - No allowed repair has a higher gain, less one margin for each stretch. A tie goes to more
   stretches, and then to fewer changed rows. But a slip may start or stop where one would with a
@@ -332,12 +333,12 @@ The proofs have these limits:
 - They're for `align`, and for tables of Text and of Int, though other types of cell run the same
   code. Accepting every stretch or none is stated just for Text. The pins that agree and the count
   of searches are stated just for `align`, which the other calls use.
-- What they say of gaps, pins, the margin, `misfits` and `unsure` is about the whole repair, and not
-  the part that you accept.
+- What they say of changes of offset, pins, the margin, `misfits` and `unsure` is about the whole
+  repair, and not the part that you accept.
 - They take it that your score returns an answer for any value in any row of the table.
 - They leave out running out of memory, and so allow one panic: an overflow in `trail_count`, for a
   search of 2^63 or more cells. `stet add` doesn't use these claims, so it reports other guards too,
-  which stay in your build as checks that can't fail.
+  which stay in your build as run-time checks.
 
 ## What's only tested
 - Deletions and insertions are found in exactly their rows, if they lie well apart and each value
