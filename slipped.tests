@@ -224,3 +224,6 @@ test "a wrong value is only a misfit if it scores exactly 0" {
   graded = align_letters(wanted, column, usual, mismatch: 1)
   expect graded.slips.map(slip => slip.gain) == [60] and graded.misfits.is_empty()
 }
+
+// The claim on align goes by this constant, and README.md gives the number.
+expect max_searches_per_call == 24
