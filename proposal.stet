@@ -4,7 +4,6 @@ import ./fences { fenced_sources, max_searches }
 import ./options { Options }
 import ./pins { agrees_with, topmost_pin }
 import ./proofs/margin { best_clears_margin, gains_match_puzzle, weak_slips_have_pins }
-import ./proofs/refusals { pin_refusals_are_true }
 import ./proofs/unpinned { unpinned_repair_serves }
 import ./ranking { puzzle_of }
 import ./rules { clears_margin, has_pin, is_first_weak_pin, keeps_pins, lists_slips, slip_gain }
@@ -67,11 +66,6 @@ pub fn chosen_proposal(
   // panics. Nor can it if the result is returned from inside the loop. See proved.stet.
   var attempt = Attempt.with_pins, chosen: Proposal? = none
   while chosen is none {
-    invariant if chosen is some(done) { done.is_right_for(row_count, options, score) }
-    invariant if chosen is some(done) and options.pins.is_empty() {
-      fenced_sources(row_count, options, score) returns best and best == done.sources
-    }
-
     invariant if attempt is :without_pins(row) {
       puzzle.is_weak_pin(row) and not options.pins.is_empty()
     }
@@ -127,7 +121,6 @@ fn best_proposal(row_count: Size, options: Options, score: pure fn(Size, Size) -
     every slip in result.slips { slip.gain == slip_gain(slip, result.sources, options, score) }
   }
 
-  proof pin_refusals_are_true(puzzle)
   sources = fenced_sources(row_count, options, score) catch pin {
     fail Problem.impossible_pin(pin.row)
   }

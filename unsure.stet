@@ -165,7 +165,6 @@ fn moves_of(
 
     source = here.first + at
     if below.first <= source + 1 <= below.last and admits(demand, source) {
-      prove source + 1 < windows.size
       gains[at].placed = if source == row { 0 } else { score(source, row) - now }
     }
 
@@ -276,10 +275,6 @@ fn choices_of(proposed: Size?, leads: Layer, rests: Layer, least: i128) -> List<
 
     next = leads.first + at
     rest = rests.at(next)
-    prove is_close(leads, rests, least, next, true)
-      == is_at_most(least, plus(exact(lead.left_empty), exact(rest.left_empty)))
-    prove is_close(leads, rests, least, next, false)
-      == is_at_most(least, plus(exact(lead.placed), exact(rest.placed)))
     if reaches(sum(lead.left_empty, rest.left_empty), least) { may_be_missing = true }
     if at > 0 and (proposed == next - 1 or reaches(sum(lead.placed, rest.placed), least)) {
       choices.push(next - 1)

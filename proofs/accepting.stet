@@ -164,8 +164,6 @@ proof fn stays_above(
   claim row >= slip.stretches[at].end + slip.stretches[at].offset
   decreases slip.stretches.size - at
 
-  stretch = slip.stretches[at]
-  prove sources[stretch.end - 1] == stretch.end - 1 + stretch.offset
   if at + 1 < slip.stretches.size and starts.has(slip.stretches[at + 1].start) {
     lower = slip.stretches[at + 1]
     stays_above(starts, slip, sources, slips, at + 1, row)

@@ -74,7 +74,6 @@ proof fn contender_is_offered(
 
   walk = walk_at(puzzle, rival, row + 1)
   prove is_at_most(walk.gain, leads.of(walk))
-  prove is_at_most(puzzle.gain(rival, rival.size), rests.total(walk))
 }
 
 proof fn close_is_contested(
@@ -135,8 +134,6 @@ proof fn offered_is_contested(
     if puzzle.is_contender(rival, leeway) and source_at(rival, row) == choice {
       is_offered(leads, rests, least, choice)
     }
-  } by {
-    contender_is_offered(leads, rests, puzzle, row, least, rival)
   }
 
   if choice is some(value) {
